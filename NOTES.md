@@ -1,0 +1,24 @@
+# Notes
+
+## Open questions
+- **What is a win?** SPEC.md doesn't say. We use the usual two-round rule: more than half of the
+  valid votes wins, and anything else is a runoff, even exactly half or an election with no votes.
+  A country with another threshold, or one that counts blank ballots in the total, needs a change.
+- **What if a correction has more votes than voters?** It still replaces the earlier report, so the
+  station goes back to outstanding. Keeping the old figures would rest a call on numbers that the
+  volunteer has taken back.
+
+## Rules that must always hold
+1. A win or a runoff is never called while the voters at the missing stations could overturn it,
+   even by one vote.
+2. A result is called at the first moment that it's certain, and withdrawn at the first that it
+   isn't.
+3. Every finish that's still possible is inside a candidate's band, and both ends can be reached.
+4. A station counts once, with its latest report.
+5. A station whose latest report has more votes than voters adds no votes, and all its voters are
+   outstanding.
+6. Only a correction can widen a band or withdraw a call.
+7. A region is shown as underrepresented exactly when it has a smaller part of the counted
+   stations' voters than of all the voters.
+
+## Other rules
