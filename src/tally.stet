@@ -1,0 +1,112 @@
+// What the votes counted so far make certain, and what they leave possible. It's all decided in
+// whole votes.
+
+// The valid votes for each candidate, and the registered voters at the stations still missing.
+pub data Tally { votes: List<Size>, outstanding: Size } where votes.size >= 2
+
+// How the election ends. A candidate is a position in `Tally.votes`.
+pub type Outcome = win(Size) | runoff
+
+// A candidate's worst and best finish, each as a number of votes out of `total`.
+pub data Band { worst: Int, best: Int, total: Int }
+
+pub fn Tally.counted(self) -> Int { @votes.sum() }
+
+// Both ends need every missing voter to turn out: all for rivals, or all for this candidate.
+pub fn Tally.band(self, candidate: Size) -> Band {
+  require candidate < @votes.size
+
+  votes = @votes[candidate]
+  Band { worst: votes, best: votes + @outstanding, total: @counted() + @outstanding }
+}
+
+// Returns the outcome that's certain, or none while the missing voters can still change it.
+pub fn Tally.call(self) -> Outcome? {
+  claim if result is some(:win(winner)) { winner < @votes.size and @must_win(winner) }
+  claim if result is some(:runoff) {
+    every each in 0..@votes.size { not @can_win(each) }
+  }
+
+  claim if result is none {
+    every each in 0..@votes.size { not @must_win(each) }
+  }
+
+  claim if result is none {
+    any each in 0..@votes.size { @can_win(each) }
+  }
+
+  // All the bands are equally wide, so the leader's decides.
+  leader = @votes.find_max_by(votes => votes) else panic("there are at least two candidates")
+  band = @band(leader)
+  if 2 * band.worst > band.total { return :win(leader) }
+  if 2 * band.best <= band.total { return :runoff }
+  none
+}
+
+spec fn Tally.must_win(self, candidate: Size) -> Bool {
+  2 * @votes[candidate] > @votes.sum() + @outstanding
+}
+
+spec fn Tally.can_win(self, candidate: Size) -> Bool {
+  2 * @votes[candidate] + @outstanding > @votes.sum()
+}
+
+// The claims below judge calls and bands against every way that the count can finish. `late` has
+// the votes that each candidate gets from the missing stations, where anyone may also stay at home.
+pub spec fn Tally.can_finish_with(self, late: [Size]) -> Bool {
+  late.size == @votes.size and late.sum() <= @outstanding
+}
+
+pub spec fn Tally.has_majority(self, late: [Size], candidate: Size) -> Bool {
+  candidate < @votes.size
+    and candidate < late.size
+    and 2 * (@votes[candidate] + late[candidate]) > @votes.sum() + late.sum()
+}
+
+pub spec fn Tally.ends_in(self, late: [Size], outcome: Outcome) -> Bool {
+  match outcome {
+    :win(winner) => @has_majority(late, winner)
+    :runoff => every each in 0..@votes.size { not @has_majority(late, each) }
+  }
+}
+
+// The finish in which every missing voter picks `favorite`.
+pub spec fn Tally.sweep(self, favorite: Size) -> [Size] {
+  require favorite < @votes.size
+  claim result.size == @votes.size and result.sum() == @outstanding
+  claim every each, votes in result {
+    votes == if each == favorite { @outstanding } else { 0 }
+  }
+
+  List.filled(favorite, Size(0)) + [@outstanding] + List.filled(@votes.size - favorite - 1, Size(0))
+}
+
+pub proof fn no_finish_overturns_a_call(tally: Tally, late: [Size]) {
+  require tally.can_finish_with(late)
+  claim if tally.call() is some(outcome) { tally.ends_in(late, outcome) }
+}
+
+pub proof fn what_is_not_called_can_be_overturned(tally: Tally, outcome: Outcome) {
+  claim if tally.call() != outcome {
+    any favorite in 0..tally.votes.size { not tally.ends_in(tally.sweep(favorite), outcome) }
+  }
+}
+
+// Shares are compared by cross-multiplying, so that nothing is rounded.
+pub proof fn every_finish_is_in_the_band(tally: Tally, late: [Size], candidate: Size) {
+  require tally.can_finish_with(late), candidate < tally.votes.size
+
+  spec band = tally.band(candidate)
+  spec votes = tally.votes[candidate] + late[candidate]
+  spec total = tally.votes.sum() + late.sum()
+  claim band.worst * total <= votes * band.total <= band.best * total
+}
+
+pub proof fn both_ends_can_be_reached(tally: Tally, candidate: Size, rival: Size) {
+  require candidate < tally.votes.size, rival < tally.votes.size, rival != candidate
+
+  spec band = tally.band(candidate)
+  claim band.worst == tally.votes[candidate] + tally.sweep(rival)[candidate]
+  claim band.best == tally.votes[candidate] + tally.sweep(candidate)[candidate]
+  claim band.total == tally.votes.sum() + tally.sweep(rival).sum()
+}
