@@ -1,0 +1,44 @@
+// The polling stations, and what the volunteers reported from them.
+
+// `region` is a position in `Election.regions`.
+pub data Station { name: Text, region: Size, registered: Size }
+
+// The valid votes for each candidate, and the ballots that were blank or spoiled.
+pub data Ballots { votes: List<Size>, spoiled: Size = 0 }
+
+// `station` is a position in `Election.stations`. `time` is the local clock's reading, held as UTC.
+pub data Report { time: Moment, station: Size, ballots: Ballots }
+
+pub data Election {
+  candidates: List<Text>,
+  regions: List<Text>,
+  stations: List<Station>,
+  reports: List<Report>,
+}
+  where candidates.size >= 2,
+    every station in stations { station.region < regions.size },
+    every report in reports { report.station < stations.size },
+    every report in reports { report.ballots.votes.size == candidates.size },
+    every at in 1..reports.size { reports[at - 1].time <= reports[at].time }
+
+pub fn Ballots.exceed(self, registered: Size) -> Bool {
+  claim result == (@votes.sum() + @spoiled > registered)
+
+  // This stops as soon as it knows, so that a wild report can't overflow the total.
+  var cast: Int = @spoiled
+  for at, votes in @votes {
+    invariant cast == @spoiled + @votes[..at].sum()
+
+    if cast > registered { return true }
+    cast += votes
+  }
+
+  cast > registered
+}
+
+test "ballots may use up every voter, but no more" {
+  expect not Ballots { votes: [60, 40] }.exceed(100)
+  expect Ballots { votes: [60, 41] }.exceed(100)
+  expect Ballots { votes: [60, 40], spoiled: 1 }.exceed(100)
+  expect Ballots { votes: List.filled(500, Size(1 << 56)) }.exceed(100)
+}
