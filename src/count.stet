@@ -73,6 +73,9 @@ pub fn Count.record(edit self, station: Size, ballots: Ballots) {
     @entries[at] == if at == station { Entry { ..entry, ballots } } else { entry }
   }
 
+  // With `tally.progress_only_narrows`, this shows that it takes a correction to widen a band.
+  claim if not (old @entries)[station].is_in() { @tally().is_progress_from((old self).tally()) }
+
   earlier = @entries[station]
   if earlier.ballots is some(replaced) and not replaced.exceed(earlier.registered) {
     for candidate, votes in replaced.votes { @votes[candidate] -= votes }

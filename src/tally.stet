@@ -22,18 +22,7 @@ pub fn Tally.band(self, candidate: Size) -> Band {
 
 // Returns the outcome that's certain, or none while the missing voters can still change it.
 pub fn Tally.call(self) -> Outcome? {
-  claim if result is some(:win(winner)) { winner < @votes.size and @must_win(winner) }
-  claim if result is some(:runoff) {
-    every each in 0..@votes.size { not @can_win(each) }
-  }
-
-  claim if result is none {
-    every each in 0..@votes.size { not @must_win(each) }
-  }
-
-  claim if result is none {
-    any each in 0..@votes.size { @can_win(each) }
-  }
+  claim result == @certain_outcome()
 
   // All the bands are equally wide, so the leader's decides.
   leader = @votes.find_max_by(votes => votes) else panic("there are at least two candidates")
@@ -43,12 +32,10 @@ pub fn Tally.call(self) -> Outcome? {
   none
 }
 
-spec fn Tally.must_win(self, candidate: Size) -> Bool {
-  2 * @votes[candidate] > @votes.sum() + @outstanding
-}
-
-spec fn Tally.can_win(self, candidate: Size) -> Bool {
-  2 * @votes[candidate] + @outstanding > @votes.sum()
+pub spec fn Tally.certain_outcome(self) -> Outcome? {
+  total = @votes.sum() + @outstanding
+  if @votes.find_where(votes => 2 * votes > total) is some(winner) { return :win(winner) }
+  if @votes.all(votes => 2 * (votes + @outstanding) <= total) { :runoff } else { none }
 }
 
 // The claims below judge calls and bands against every way that the count can finish. `late` has
@@ -90,6 +77,18 @@ pub proof fn what_is_not_called_can_be_overturned(tally: Tally, outcome: Outcome
   claim if tally.call() != outcome {
     any favorite in 0..tally.votes.size { not tally.ends_in(tally.sweep(favorite), outcome) }
   }
+
+  match outcome {
+    :win(winner) => {
+      spec rival = if winner == 0 { 1 } else { 0 }
+      prove if tally.call() != outcome { not tally.ends_in(tally.sweep(rival), outcome) }
+    }
+    :runoff => if tally.votes.find_where(votes => 2 * votes + tally.outstanding > tally.votes.sum())
+        is some(hopeful) {
+      prove tally.has_majority(tally.sweep(hopeful), hopeful)
+      prove not tally.ends_in(tally.sweep(hopeful), outcome)
+    }
+  }
 }
 
 // Shares are compared by cross-multiplying, so that nothing is rounded.
@@ -109,4 +108,47 @@ pub proof fn both_ends_can_be_reached(tally: Tally, candidate: Size, rival: Size
   claim band.worst == tally.votes[candidate] + tally.sweep(rival)[candidate]
   claim band.best == tally.votes[candidate] + tally.sweep(candidate)[candidate]
   claim band.total == tally.votes.sum() + tally.sweep(rival).sum()
+}
+
+// Whether no vote has been taken back, and each new one came from a voter who was outstanding.
+pub spec fn Tally.is_progress_from(self, before: Tally) -> Bool {
+  @votes.size == before.votes.size
+    and (every each, votes in @votes { votes >= before.votes[each] })
+    and @votes.sum() + @outstanding <= before.votes.sum() + before.outstanding
+}
+
+pub proof fn progress_only_narrows(before: Tally, after: Tally, candidate: Size) {
+  require after.is_progress_from(before), candidate < before.votes.size
+
+  spec wide = before.band(candidate)
+  spec narrow = after.band(candidate)
+  claim wide.worst * narrow.total <= narrow.worst * wide.total
+  claim narrow.best * wide.total <= wide.best * narrow.total
+
+  rivals_keep_their_votes(before.votes, after.votes)
+
+  // The best share falls because the rivals' worst share rises.
+  more_of_less(wide.total - wide.best, wide.total, narrow.total - narrow.best, narrow.total)
+}
+
+proof fn more_of_less(part: Int, whole: Int, larger_part: Int, smaller_whole: Int) {
+  require 0 <= part <= larger_part, 0 <= smaller_whole <= whole
+  claim part * smaller_whole <= larger_part * whole
+}
+
+pub proof fn progress_keeps_a_call(before: Tally, after: Tally) {
+  require after.is_progress_from(before)
+  claim if before.call() is not none { after.call() == before.call() }
+
+  rivals_keep_their_votes(before.votes, after.votes)
+}
+
+proof fn rivals_keep_their_votes(before: [Size], after: [Size]) {
+  require before.size == after.size, every each, votes in after { votes >= before[each] }
+  claim after.sum() >= before.sum()
+  claim every each, votes in after { after.sum() - votes >= before.sum() - before[each] }
+
+  if before.size > 0 {
+    rivals_keep_their_votes(before[..before.size - 1], after[..after.size - 1])
+  }
 }

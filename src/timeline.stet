@@ -1,0 +1,111 @@
+// Replays the reports, to find how the count stood at each time and when the call changed.
+import ./count { Count, Entry, adds_up }
+import ./election { Ballots, Election, Report }
+import ./tally { Outcome, Tally }
+
+// The count once every report up to `time` is in. `reports_in` is how many reports that is.
+pub data Step { time: Moment, reports_in: Size, tally: Tally, voters_in: List<Size> }
+
+// `count` is how things stand after the last report.
+pub data Timeline { steps: List<Step>, count: Count }
+
+// A call that's made or withdrawn. A correction can do both at once.
+pub data Change { time: Moment, withdrawn: Outcome?, called: Outcome? }
+
+// Reports with the same time make one step, so that no call rests on just some of them.
+pub fn replay(election: Election) -> Timeline {
+  claim every step in result.steps { is_recount(election, step) }
+  claim every report in election.reports {
+    any step in result.steps { step.time == report.time }
+  }
+
+  claim every at in 1..result.steps.size { result.steps[at - 1].time < result.steps[at].time }
+  claim result.count.entries == entries_after(election, election.reports)
+
+  reports = election.reports
+  var count = Count(election), steps = List<Step>()
+  for at, report in reports {
+    invariant count.entries == entries_after(election, reports[..at])
+    invariant count.votes.size == election.candidates.size
+    invariant count.voters_in.size == election.regions.size
+    invariant every step in steps { is_recount(election, step) }
+    invariant every step in steps { at == reports.size or step.time < reports[at].time }
+    invariant every done in reports[..at] {
+      (at < reports.size and done.time == reports[at].time)
+        or any step in steps { step.time == done.time }
+    }
+
+    count.record(report.station, report.ballots)
+    if reports.get(at + 1) is some(next) and next.time == report.time { continue }
+    steps.push(Step {
+      time: report.time,
+      reports_in: at + 1,
+      tally: count.tally(),
+      voters_in: count.voters_in,
+    })
+  }
+
+  Timeline { steps, count }
+}
+
+spec fn latest_ballots(reports: [Report], station: Int) -> Ballots? {
+  last = reports.last() else return none
+  if last.station == station {
+    last.ballots
+  } else {
+    latest_ballots(reports[..reports.size - 1], station)
+  }
+}
+
+pub spec fn entries_after(election: Election, reports: [Report]) -> [Entry] {
+  range_list(0, election.stations.size).map(at => Entry {
+    region: election.stations[at].region,
+    registered: election.stations[at].registered,
+    ballots: latest_ballots(reports, at),
+  })
+}
+
+pub spec fn is_recount(election: Election, step: Step) -> Bool {
+  step.reports_in <= election.reports.size
+    and (every at, report in election.reports {
+      (at < step.reports_in) == (report.time <= step.time)
+    })
+    and step.tally.votes.size == election.candidates.size
+    and step.voters_in.size == election.regions.size
+    and adds_up(
+      entries_after(election, election.reports[..step.reports_in]),
+      step.tally.votes,
+      step.tally.outstanding,
+      step.voters_in,
+    )
+}
+
+pub fn Timeline.changes(self) -> List<Change> {
+  claim result == range_list(0, @steps.size).filter_map(at => change_at(@steps, at))
+
+  var changes = List<Change>(), standing: Outcome? = none
+  for done, step in @steps {
+    invariant standing == call_before(@steps, done)
+    invariant changes == range_list(0, done).filter_map(at => change_at(@steps, at))
+
+    called = step.tally.call()
+    if called != standing {
+      changes.push(Change { time: step.time, withdrawn: standing, called })
+    }
+
+    standing = called
+  }
+
+  changes
+}
+
+spec fn call_before(steps: [Step], at: Int) -> Outcome? {
+  (try steps.get(at - 1)).tally.certain_outcome()
+}
+
+spec fn change_at(steps: [Step], at: Int) -> Change? {
+  step = try steps.get(at)
+  withdrawn = call_before(steps, at)
+  called = step.tally.certain_outcome()
+  if called == withdrawn { none } else { Change { time: step.time, withdrawn, called } }
+}
