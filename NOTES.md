@@ -22,3 +22,9 @@
    stations' voters than of all the voters.
 
 ## Other rules
+- Reports with the same time take effect together, so there's no call between them. If two are from
+  one station, the lower row counts.
+- Names and headings match whatever their case, and the spaces around them.
+- A station may have no registered voters, but the whole election has to have some.
+- An empty cell for a candidate is a mistake and not a zero. An empty `spoiled` cell is a zero.
+- No number, and no total of registered voters, may be above 2^56, so that sums stay exact.

@@ -1,0 +1,133 @@
+// Reads the two CSV files. A row that can't be understood is refused and never skipped, since it
+// could be the correction that withdraws a call.
+import csv
+import time
+import unicode { name_key }
+import ./election { Ballots, Election, Report, Station }
+
+pub data Invalid { message: Text }
+
+// What the stations file holds. `positions` finds a station by the key of its name.
+pub type Register { regions: List<Text>, stations: List<Station>, positions: Map<Text, Size> }
+
+// Every other column of the reports file is a candidate.
+const report_columns: List<Text> = ["time", "station", "spoiled", "note"]
+
+pub fn parse_stations(text: Str) -> Register {
+  var sheet = Sheet(text)
+  station_column = sheet.column("station")
+  region_column = sheet.column("region")
+  registered_column = sheet.column("registered")
+
+  var register = Register { regions: [], stations: [], positions: Map() }
+  var region_positions = Map<Text, Size>(), voters: Size = 0
+  while sheet.next() {
+    name = sheet.name(station_column)
+    key = name_key(name)
+    if register.positions.has(key) { fail sheet.invalid("station \"{name}\" is listed twice") }
+
+    region_name = sheet.name(region_column)
+    region = region_positions.get_or_insert(name_key(region_name), register.regions.size)
+    if region == register.regions.size { register.regions.push(region_name) }
+
+    registered = sheet.number(registered_column)
+    voters = Size.of(voters + registered) else fail sheet.invalid("too many voters to add up")
+    register.positions[key] = register.stations.size
+    register.stations.push(Station { name, region, registered })
+  }
+
+  if voters == 0 { fail Invalid { message: "there are no registered voters" } }
+  register
+}
+
+pub fn parse_reports(text: Str, take register: Register) -> Election {
+  var sheet = Sheet(text)
+  time_column = sheet.column("time")
+  station_column = sheet.column("station")
+  spoiled_column = sheet.columns.get("spoiled")
+  candidate_columns =
+    sheet.columns.filter_map((key, at) => if report_columns.has(key) { none } else { at })
+  if candidate_columns.size < 2 {
+    fail Invalid { message: "there have to be columns for at least two candidates" }
+  }
+
+  var reports = List<Report>()
+  while sheet.next() {
+    name = sheet.name(station_column)
+    station = register.positions.get(name_key(name))
+      else fail sheet.invalid("station \"{name}\" isn't in the list of stations")
+    var ballots = Ballots { votes: candidate_columns.map(column => sheet.number(column)) }
+    if spoiled_column is some(column) and not sheet.cell(column).is_empty() {
+      ballots.spoiled = sheet.number(column)
+    }
+
+    reports.push(Report { time: sheet.moment(time_column), station, ballots })
+  }
+
+  // The sort is stable, so of two reports with one time, the lower row is the later.
+  reports.sort_by(report => report.time)
+  candidates: List<Text> = candidate_columns.map(column => copy sheet.heading(column))
+  Election { candidates, regions: register.regions, stations: register.stations, reports }
+}
+
+// A CSV file that's read a row at a time. `columns` finds a column by the key of its heading.
+type Sheet { reader: csv.Reader, columns: Map<Text, Size> }
+
+fn Sheet.new(text: Str) -> Sheet {
+  reader = csv.named_reader(text, ',') catch e { fail Invalid { message: "{e}" } }
+  var columns = Map<Text, Size>()
+  for at, heading in reader.names {
+    key = name_key(heading)
+    if key.is_empty() { fail Invalid { message: "column {at + 1} has no heading" } }
+    if columns.has(key) { fail Invalid { message: "two columns are called \"{key}\"" } }
+    columns[key] = at
+  }
+
+  Sheet { reader, columns }
+}
+
+fn Sheet.column(self, heading: Str) -> Size {
+  @columns.get(heading) else fail Invalid { message: "there's no \"{heading}\" column" }
+}
+
+// Moves to the next row that has anything in it.
+fn Sheet.next(edit self) -> Bool {
+  loop {
+    has_row = @reader.next() catch e { fail Invalid { message: "{e}" } }
+    if not has_row { return false }
+    if not @reader.row.all(cell => cell.is_blank()) { return true }
+  }
+}
+
+fn Sheet.invalid(self, problem: Str) -> Invalid {
+  Invalid { message: "line {@reader.line}: {problem}" }
+}
+
+fn Sheet.heading(self, column: Size) -> Str { unicode.trim(@reader.names[column]) }
+fn Sheet.cell(self, column: Size) -> Str { unicode.trim(@reader.row[column]) }
+
+fn Sheet.expected(self, column: Size, wanted: Str) -> Invalid {
+  @invalid("\"{@heading(column)}\" should be {wanted}, not \"{@cell(column)}\"")
+}
+
+fn Sheet.name(self, column: Size) -> Str {
+  name = @cell(column)
+  if name.is_empty() { fail @expected(column, "a name") }
+  name
+}
+
+fn Sheet.number(self, column: Size) -> Size {
+  cell = @cell(column)
+  if cell.parse_digits(10) is some(digits) and Size.of(digits) is some(number) { return number }
+  is_huge = not cell.is_empty() and cell.bytes.all(byte => byte.is_digit())
+  fail @expected(column, if is_huge { "a smaller number" } else { "a whole number from 0 up" })
+}
+
+fn Sheet.moment(self, column: Size) -> Moment {
+  parse_time(@cell(column)) else fail @expected(column, "a local time such as 2026-11-08 20:05")
+}
+
+fn parse_time(text: Str) -> Moment? {
+  (date, clock) = text.cut(if text.has('T') { 'T' } else { ' ' })
+  (try time.Date.parse(date)).at(try time.TimeOfDay.parse(try clock))
+}

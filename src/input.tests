@@ -1,0 +1,75 @@
+const stations = "station,region,registered\nMill,North,100\nQuay,South,50\n"
+
+fn parse(reports: Str) -> Election { parse_reports(reports, parse_stations(stations)) }
+
+fn problem_in(stations_text: Str, reports_text: Str = "time,station,Ana,Bo") -> Text {
+  _ = parse_reports(reports_text, parse_stations(stations_text)) catch e { return e.message }
+  "no problem"
+}
+
+test "columns come in any order, and names match whatever their case" {
+  register =
+    parse_stations("\u{feff}Registered, Region ,phone,Station\r\n9,Été,,A\r\n,,,\r\n0, éTÉ,,B\r\n")
+  expect register.regions == ["Été"]
+
+  election = parse_reports(
+    "Ana,Note,STATION,\"Bo, Jr\",Spoiled,Time\n1,hi, b ,2,3,1970-01-01T00:00:07",
+    register,
+  )
+  expect election.candidates == ["Ana", "Bo, Jr"]
+  expect election.stations[0] == Station { name: "A", region: 0, registered: 9 }
+  expect election.reports == [
+    Report {
+      time: Moment.epoch() + 7s,
+      station: 1,
+      ballots: Ballots { votes: [1, 2], spoiled: 3 },
+    },
+  ]
+}
+
+test "reports are ordered by time, past midnight too, and then by row" {
+  election = parse("""
+    time,station,Ana,Bo,spoiled
+    2026-11-09 00:10,Mill,3,0,
+    2026-11-08 23:50,Mill,2,0,
+    2026-11-08 23:50,Mill,1,0,
+    """)
+  expect election.reports.map(report => report.ballots.votes[0]) == [2, 1, 3]
+}
+
+test "a mistake in the stations is refused" {
+  expect problem_in("") == `there's no "station" column`
+  expect problem_in("station,region,registered") == "there are no registered voters"
+  expect problem_in("{stations}MILL,East,5") == `line 4: station "MILL" is listed twice`
+  expect problem_in("{stations}Farm,,5") == `line 4: "region" should be a name, not ""`
+  expect problem_in("{stations}Farm,East,{1 << 56}") == "line 4: too many voters to add up"
+  expect problem_in("{stations}Farm,East,99999999999999999999")
+    == `line 4: "registered" should be a smaller number, not "99999999999999999999"`
+}
+
+test "a mistake in the reports' headings is refused" {
+  expect problem_in(stations, "time,station,Ana,spoiled")
+    == "there have to be columns for at least two candidates"
+  expect problem_in(stations, "time,station,Ana,ANA") == `two columns are called "ana"`
+  expect problem_in(stations, "time,station,Ana,Bo,") == "column 5 has no heading"
+}
+
+fn problem_in_report(row: Str) -> Text { problem_in(stations, "time,station,Ana,Bo\n{row}") }
+
+test "a report from an unknown station, or with a cell missing, is refused" {
+  expect problem_in_report("2026-11-08 20:00,Mil,1,2")
+    == `line 2: station "Mil" isn't in the list of stations`
+  expect problem_in_report("2026-11-08 20:00,Mill,1").contains("line 2")
+}
+
+test "votes have to be whole numbers" {
+  votes = each("", "-1", "1.5", "ten")
+  expect problem_in_report("2026-11-08 20:00,Mill,1,{votes}")
+    == "line 2: \"Bo\" should be a whole number from 0 up, not \"{votes}\""
+}
+
+test "a time needs a real date, and no time zone" {
+  written = each("20:00", "2026-02-30 20:00", "2026-11-08 24:00", "2026-11-08T20:00:00+01:00")
+  expect problem_in_report("{written},Mill,1,2")
+    == "line 2: \"time\" should be a local time such as 2026-11-08 20:05, not \"{written}\""
+}
