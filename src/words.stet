@@ -1,0 +1,67 @@
+// How results, shares and times are put into words, in the chart and in the summary alike.
+import time
+import ./election { Election }
+import ./tally { Band, Outcome, Tally }
+import ./timeline { Change }
+
+pub fn percent(part: Int, whole: Int, rounding: Round = :half_up) -> Text {
+  if whole == 0 { return "–" }
+  tenths = part.mul_div(1000, whole, rounding) else panic("a part is at most the whole")
+  "{tenths / 10}.{tenths % 10}%"
+}
+
+pub fn share(tally: Tally, candidate: Size) -> Text {
+  percent(tally.votes[candidate], tally.counted())
+}
+
+// The ends are rounded outward, so that the words never rule out a finish that's possible.
+pub fn range(band: Band) -> Text {
+  if band.worst == band.best { return "final" }
+  "can finish {percent(band.worst, band.total, :floor)} to {percent(band.best, band.total, :ceiling)}"
+}
+
+pub fn day(moment: Moment) -> Text {
+  date = time.date(moment)
+  "{date.day} {time.month_names[date.month - 1].first_bytes(3)}"
+}
+
+pub fn clock(moment: Moment) -> Text {
+  reading = time.time_of_day(moment)
+  minute = "{reading.hour.zero_pad(2)}:{reading.minute.zero_pad(2)}"
+  if reading.second == 0 { minute } else { "{minute}:{reading.second.zero_pad(2)}" }
+}
+
+// Names the day only if the count is so long that the clock alone could mean two moments.
+pub fn when(election: Election, moment: Moment) -> Text {
+  is_long = election.reports.first() is some(first)
+    and election.reports.last() is some(last)
+    and last.time - first.time >= 24h
+  if is_long { "{day(moment)} {clock(moment)}" } else { clock(moment) }
+}
+
+pub fn outcome(election: Election, certain: Outcome) -> Text {
+  match certain {
+    :win(winner) => "{election.candidates[winner]} is certain to win"
+    :runoff => "A runoff is certain"
+  }
+}
+
+pub fn change(election: Election, event: Change) -> Text {
+  called = event.called else return "Call withdrawn by a correction"
+  news = outcome(election, called)
+  if event.withdrawn is none { news } else { "Call reversed by a correction. {news}" }
+}
+
+pub fn headline(election: Election, changes: [Change]) -> Text {
+  if changes.last() is some(last) and last.called is some(called) {
+    return "{outcome(election, called)}, since {when(election, last.time)}"
+  }
+
+  if election.reports.is_empty() { "No reports yet" } else { "No result is certain yet" }
+}
+
+expect percent(2, 3) == "66.7%"
+expect percent(0, 0) == "–"
+expect range(Band { worst: 6, best: 7, total: 9 }) == "can finish 66.6% to 77.8%"
+expect range(Band { worst: 0, best: 500_001, total: 1_000_000 }) == "can finish 0.0% to 50.1%"
+expect clock(Moment.epoch() + 61s) == "00:01:01"
