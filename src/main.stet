@@ -2,6 +2,7 @@
 import cli
 import io
 import system
+import ./chart { chart }
 import ./election { Election }
 import ./input
 import ./summary { summary }
@@ -11,9 +12,12 @@ import ./timeline { replay }
 data Options {
   stations: cli.File,  // CSV with the columns station, region and registered
   reports: cli.File,   // CSV with the columns time, station and one for each candidate
+  out: cli.File?,      // save the SVG here instead of printing it
 }
 
-Options is cli.Cli { stations as "STATIONS", reports as "REPORTS" }
+Options is cli.Cli {
+  stations as "STATIONS", reports as "REPORTS", out as "-o --out"
+}
 
 data Failure { exit_code: u8, message: Text }
 
@@ -32,9 +36,25 @@ fn read_election(options: Options) -> Election {
   input.parse_reports(reports, register) catch e { fail mistake_in(options.reports, e) }
 }
 
+fn write_chart(options: Options, picture: Str) {
+  if options.out is some(out) {
+    for source in [options.stations, options.reports] {
+      if io.is_same_file(out.path(), source.path()) {
+        fail Failure { exit_code: 2, message: "--out would overwrite {source}" }
+      }
+    }
+  }
+
+  io.save_or_print(options.out?.path(), add => add(picture))
+}
+
 fn run(options: Options) {
   election = read_election(options)
   timeline = replay(election)
+  write_chart(options, chart(election, timeline)) catch io.Error(e) {
+    fail Failure { exit_code: 3, message: "the chart wasn't written: {e}" }
+  }
+
   io.print_error(summary(election, timeline))
 }
 

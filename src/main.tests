@@ -1,5 +1,5 @@
 // These tests run the real main on a simulated machine.
-import server/scenarios { CommandResult, run_command, write_file }
+import server/scenarios { CommandResult, read_file, run_command, write_file }
 
 const stations_csv = "station,region,registered\nMill,North,100\nQuay,South,50\nFarm,South,10\n"
 const reports_csv = """
@@ -54,5 +54,22 @@ test "a mistake in a file exits with 1, and a missing file with 2" with scenario
 
     expect run_command("stations x")
       == CommandResult { exit_code: 2, stderr: "vote-bands: \"x\": no such file or folder\n" }
+  })
+}
+
+test "--out saves the chart that would have been printed" with scenarios {
+  with_tool(() => {
+    printed = run_command("stations reports").stdout
+    expect printed.starts_with("<svg ") and printed.ends_with("</svg>\n")
+    expect run_command("stations reports --out chart.svg").stdout == ""
+    expect read_file("chart.svg") == printed
+    expect run_command("stations reports --out nowhere/chart.svg").exit_code == 3
+  })
+}
+
+test "the chart never overwrites an input" with scenarios {
+  with_tool(() => {
+    expect run_command("stations reports -o {each("stations", "./reports")}").exit_code == 2
+    expect read_file("stations") == stations_csv and read_file("reports") == reports_csv
   })
 }

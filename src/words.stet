@@ -15,9 +15,11 @@ pub fn share(tally: Tally, candidate: Size) -> Text {
 }
 
 // The ends are rounded outward, so that the words never rule out a finish that's possible.
+pub fn worst(band: Band) -> Text { percent(band.worst, band.total, :floor) }
+pub fn best(band: Band) -> Text { percent(band.best, band.total, :ceiling) }
+
 pub fn range(band: Band) -> Text {
-  if band.worst == band.best { return "final" }
-  "can finish {percent(band.worst, band.total, :floor)} to {percent(band.best, band.total, :ceiling)}"
+  if band.worst == band.best { "final" } else { "can finish {worst(band)} to {best(band)}" }
 }
 
 pub fn day(moment: Moment) -> Text {

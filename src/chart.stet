@@ -1,0 +1,64 @@
+// Lays out the whole picture, from the top down.
+import markup
+import unicode/wrapping
+import ./axis { Axis }
+import ./bands
+import ./election { Election }
+import ./svg { margin, page_width, plot_left, px }
+import ./timeline { Timeline }
+import ./words
+
+pub fn chart(election: Election, timeline: Timeline) -> Text {
+  axis = Axis(timeline.steps)
+  changes = timeline.changes()
+  var page = Page {}
+  page.paragraph(words.headline(election, changes), :title, svg.ink)
+  page.paragraph(progress(timeline), :body, svg.ink)
+  page.paragraph(how_to_read, :body, svg.muted)
+  page.y += 36.0
+
+  page.add(bands.draw(election, timeline, axis, page.y), bands.height(election))
+  page.add(axis.labels(page.y), 40.0)
+  page.document()
+}
+
+const how_to_read =
+  "The line is the share so far. The band runs from the worst to the best finish still possible. "
+    + "It takes more than 50% to win without a runoff."
+
+fn progress(timeline: Timeline) -> Text {
+  entries = timeline.count.entries
+  stations_in =
+    entries.count(entry => entry.ballots is some(ballots) and not ballots.exceed(entry.registered))
+  tally = timeline.count.tally()
+  "{stations_in.with_commas()} of {entries.size.with_noun("station")} in · "
+    + "{tally.counted().with_noun("vote")} counted · "
+    + "{tally.outstanding.with_noun("voter")} outstanding"
+}
+
+// `y` is the bottom of what's been drawn so far.
+type Page { shapes: List<Html> = [], y: F64 = 12.0 }
+
+fn Page.add(edit self, take shape: Html, height: F64) {
+  @shapes.push(shape)
+  @y += height
+}
+
+fn Page.paragraph(edit self, text: Str, font: svg.Font, color: Str) {
+  for row in wrapping.at_spaces(text, page_width - 2.0 * margin, word => font.width(word)) {
+    @add(svg.text(margin, @y + 1.2 * F64(font.size), row, font, color), 1.55 * F64(font.size))
+  }
+}
+
+fn Page.document(self) -> Text {
+  height = (@y + margin).ceil()
+  picture: Html = """
+    <svg xmlns="http://www.w3.org/2000/svg" width="{px(page_width)}" height="{px(height)}"
+      viewBox="0 0 {px(page_width)} {px(height)}" font-family="Helvetica, Arial, sans-serif">
+    {svg.rect(0.0, 0.0, page_width, height, "#ffffff")}
+    {@shapes}
+    </svg>
+
+    """
+  picture.xml()
+}

@@ -1,0 +1,57 @@
+import ./samples { Phoned, election_with, report, tiny_election }
+import ./timeline { replay }
+
+fn drawn(election: Election) -> Text { chart(election, replay(election)) }
+
+// The heights of the corners of each shape that has `marker` among its attributes.
+fn heights(picture: Str, marker: Str) -> List<List<F64>> {
+  tags = picture.split('<').filter(tag => tag.contains(marker))
+  tags.map(tag => {
+    points = tag.split('"').get(1) else panic("the points come first")
+    points.words().map(point => point.cut(',').1?.to_float() else panic("a point is x,y"))
+  })
+}
+
+const band_marker = "polygon points"
+const share_marker = `stroke-width="2.4"`
+
+test "the leader's band and share are drawn to scale" {
+  picture =
+    drawn(election_with([50, 30, 20], [report(0, 0, [10, 40, 0]), report(9, 1, [10, 20, 0])]))
+  band = heights(picture, band_marker)[0]
+  share = heights(picture, share_marker)[0]
+  (top, bottom) = (band[0], band[band.size - 1])
+  var percents = (band + share).map(y => (100.0 * (bottom - y) / (bottom - top)).to_fixed(0))
+  percents.dedup()
+
+  // Along the best finish, back along the worst, and then the share.
+  expect percents.join(" ") == "100 90 80 60 40 0 80 75"
+  expect picture.contains(
+    each(">best 80.0%<", ">worst 60.0%<", ">75.0%<", ">60 votes<", "2 of 3 stations in")
+  )
+}
+
+test "the share has a gap while a correction leaves no votes counted" {
+  reports = [report(0, 0, [1, 2, 3]), report(1, 0, [99, 2, 3]), report(2, 0, [9, 2, 3])]
+  expect heights(drawn(election_with([50], reports)), share_marker).size == 2 * 3
+}
+
+test "before any report, anything is possible" {
+  picture = drawn(election_with([50], []))
+  expect picture.contains(">No reports yet<")
+  expect picture.count(">best 100.0%<") == 3 and picture.count(">worst 0.0%<") == 3
+}
+
+test "a name can't break the picture" {
+  election = Election { ..election_with([50], []), candidates: ["<b>&", "\u{1}", "Cy"] }
+  picture = drawn(election)
+  expect picture.contains("&lt;b&gt;&amp;")
+    and not picture.contains("<b>")
+    and not picture.contains("\u{1}")
+}
+
+test "any count can be drawn" (phoned: List<Phoned>) {
+  picture = drawn(tiny_election(phoned))
+  expect heights(picture, band_marker).size == 3
+  expect not ["NaN", "inf", "Inf", "=\"-"].any(bad => picture.contains(bad))
+}
