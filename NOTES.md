@@ -28,3 +28,4 @@
 - A station may have no registered voters, but the whole election has to have some.
 - An empty cell for a candidate is a mistake and not a zero. An empty `spoiled` cell is a zero.
 - No number, and no total of registered voters, may be above 2^56, so that sums stay exact.
+- Only the last eight changes of call get a flag. Earlier ones have a line and a tooltip.

@@ -4,6 +4,7 @@ import unicode/wrapping
 import ./axis { Axis }
 import ./bands
 import ./election { Election }
+import ./marks
 import ./svg { margin, page_width, plot_left, px }
 import ./timeline { Timeline }
 import ./words
@@ -15,9 +16,22 @@ pub fn chart(election: Election, timeline: Timeline) -> Text {
   page.paragraph(words.headline(election, changes), :title, svg.ink)
   page.paragraph(progress(timeline), :body, svg.ink)
   page.paragraph(how_to_read, :body, svg.muted)
-  page.y += 36.0
 
+  flags = marks.place_flags(election, changes, axis)
+  page.y += 18.0 + marks.flags_height(flags)
+  top = page.y
+  page.add(marks.call_lane(election, changes, axis, page.y), marks.lane_height)
+  for (name, symbol, reports) in [
+    ("Corrections", "◆", election.corrections()),
+    ("More votes than voters", "×", election.impossible_reports()),
+  ] {
+    if reports.is_empty() { continue }
+    page.add(marks.report_lane(election, name, symbol, reports, axis, page.y), marks.lane_height)
+  }
+
+  page.y += 14.0
   page.add(bands.draw(election, timeline, axis, page.y), bands.height(election))
+  page.add(marks.draw(election, changes, flags, axis, top, page.y), 0.0)
   page.add(axis.labels(page.y), 40.0)
   page.document()
 }
@@ -55,7 +69,7 @@ fn Page.document(self) -> Text {
   picture: Html = """
     <svg xmlns="http://www.w3.org/2000/svg" width="{px(page_width)}" height="{px(height)}"
       viewBox="0 0 {px(page_width)} {px(height)}" font-family="Helvetica, Arial, sans-serif">
-    {svg.rect(0.0, 0.0, page_width, height, "#ffffff")}
+    {svg.rect(0.0, 0.0, page_width, height, svg.paper)}
     {@shapes}
     </svg>
 

@@ -21,6 +21,20 @@ pub data Election {
     every report in reports { report.ballots.votes.size == candidates.size },
     every at in 1..reports.size { reports[at - 1].time <= reports[at].time }
 
+// The reports from stations that had already reported.
+pub fn Election.corrections(self) -> List<Report> {
+  var heard_from = Set<Size>(), corrections = List<Report>()
+  for report in @reports {
+    if not heard_from.add(report.station) { corrections.push(report) }
+  }
+
+  corrections
+}
+
+pub fn Election.impossible_reports(self) -> List<Report> {
+  @reports.filter(report => report.ballots.exceed(@stations[report.station].registered))
+}
+
 pub fn Ballots.exceed(self, registered: Size) -> Bool {
   claim result == (@votes.sum() + @spoiled > registered)
 

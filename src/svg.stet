@@ -7,6 +7,8 @@ pub const margin = 32.0
 pub const plot_left = 256.0
 pub const plot_right = 1076.0
 
+pub const paper = "#ffffff"
+pub const wash = "#eef1f4"
 pub const ink = "#1f2933"
 pub const muted = "#5f6b78"
 pub const grid = "#e2e6ea"

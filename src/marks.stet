@@ -1,0 +1,133 @@
+// Marks when calls were made and withdrawn, and the reports that explain it.
+import markup
+import unicode
+import ./axis { Axis }
+import ./bands
+import ./election { Election, Report }
+import ./svg { Pen, margin, plot_left, plot_right }
+import ./tally { Outcome }
+import ./timeline { Change }
+import ./words
+
+pub const lane_height = 24.0
+const flag_height = 24.0
+const flag_spacing = 30.0
+
+// More flags than this would push the bands off the screen. Earlier changes keep their lines.
+const max_flags = 8
+
+fn color(called: Outcome?) -> Str {
+  match called {
+    some(:win(winner)) => bands.color(winner)
+    some(:runoff) => svg.ink
+    none => svg.muted
+  }
+}
+
+fn caption(election: Election, change: Change) -> Text {
+  "{words.when(election, change.time)} · {words.change(election, change)}"
+}
+
+// Row 0 is the lowest.
+pub type Flag { text: Text, left: F64, width: F64, row: Int }
+
+// A flag hangs to the left of its line, above the earlier ones, so that no line crosses it.
+pub fn place_flags(election: Election, changes: [Change], axis: Axis) -> List<Flag> {
+  var flags = List<Flag>()
+  for change in changes.last_items(max_flags) {
+    text = unicode.truncate(caption(election, change), 140)
+    width = svg.Font.label.width(text) + 16.0
+    left = max(axis.x(change.time) + 1.0 - width, margin)
+    in_the_way = flags.filter(flag => flag.left + flag.width + 6.0 > left)
+    row = in_the_way.map(flag => flag.row + 1).max() else 0
+    flags.push(Flag { text, left, width, row })
+  }
+
+  flags
+}
+
+fn Flag.rise(self) -> F64 { flag_spacing * F64(@row + 1) + 4.0 }
+
+pub fn flags_height(flags: [Flag]) -> F64 { flags.max_by(flag => flag.row)?.rise() else 0.0 }
+
+// Draws a line from `top` to `bottom` at each change, with the flags above. Only the call that
+// still stands is solid, so that a withdrawn one can't be mistaken for the result.
+pub fn draw(
+  election: Election,
+  changes: [Change],
+  flags: [Flag],
+  axis: Axis,
+  top: F64,
+  bottom: F64,
+) -> Html {
+  var lines: Html = "", banners: Html = ""
+  unflagged = changes.size - flags.size
+  for at, change in changes {
+    stands = at == changes.size - 1 and change.called is not none
+    var line_top = top
+    if flags.get(at - unflagged) is some(flag) {
+      line_top -= flag.rise()
+      banners.add(
+        if stands {
+          flag.draw(line_top, color(change.called), svg.paper)
+        } else {
+          flag.draw(line_top, svg.wash, color(change.called))
+        }
+      )
+    }
+
+    pen = Pen {
+      color: color(change.called),
+      width: if stands { 2.0 } else { 1.2 },
+      dashes: if stands { "none" } else { "5 4" },
+    }
+
+    line = svg.down(axis.x(change.time), line_top, bottom, pen)
+    lines.add(svg.with_tooltip(caption(election, change), line))
+  }
+
+  Html.join([lines, banners])
+}
+
+fn Flag.draw(self, top: F64, background: Str, foreground: Str) -> Html {
+  Html.join([
+    svg.rect(@left, top, @width, flag_height, background),
+    svg.text(@left + @width / 2.0, top + 16.0, @text, :label, foreground, :middle),
+  ])
+}
+
+// A bar that's colored for as long as each call stood.
+pub fn call_lane(election: Election, changes: [Change], axis: Axis, top: F64) -> Html {
+  var shapes = svg.text(margin, top + 13.0, "Result certain")
+  shapes.add(svg.rect(plot_left, top, plot_right - plot_left, 18.0, svg.wash))
+  for at, change in changes {
+    if change.called is none { continue }
+    left = axis.x(change.time)
+    right = changes.get(at + 1).map(next => axis.x(next.time)) else plot_right
+    bar = svg.rect(left, top, right - left, 18.0, color(change.called))
+    shapes.add(svg.with_tooltip(caption(election, change), bar))
+  }
+
+  shapes
+}
+
+// A row with `symbol` at the time of each report.
+pub fn report_lane(
+  election: Election,
+  name: Str,
+  symbol: Str,
+  reports: [Report],
+  axis: Axis,
+  top: F64,
+) -> Html {
+  var shapes = svg.text(margin, top + 13.0, name)
+  shapes.add(svg.across(top + 9.0, Pen { color: svg.grid }))
+  for report in reports {
+    tooltip = "{words.when(election, report.time)} · {election.stations[report.station].name}"
+    mark = svg.text(axis.x(report.time), top + 14.0, symbol, :name, svg.ink, :middle)
+    shapes.add(svg.with_tooltip(tooltip, mark))
+  }
+
+  shapes.add(svg.text(plot_right + 10.0, top + 13.0, reports.size.with_noun("report")))
+  shapes
+}
