@@ -5,6 +5,7 @@ import ./axis { Axis }
 import ./bands
 import ./election { Election }
 import ./marks
+import ./strips
 import ./svg { margin, page_width, plot_left, px }
 import ./timeline { Timeline }
 import ./words
@@ -31,8 +32,15 @@ pub fn chart(election: Election, timeline: Timeline) -> Text {
 
   page.y += 14.0
   page.add(bands.draw(election, timeline, axis, page.y), bands.height(election))
+  page.y += 18.0
+  page.paragraph("Underrepresented regions", :name, svg.ink)
+  page.y += 6.0
+  page.add(strips.draw(election, timeline, axis, page.y), strips.height(election))
+
+  // The marks run through the bands and the strips, so they're drawn over both.
   page.add(marks.draw(election, changes, flags, axis, top, page.y), 0.0)
-  page.add(axis.labels(page.y), 40.0)
+  page.add(axis.labels(page.y), 52.0)
+  page.add(strips.legend(page.y), 34.0)
   page.document()
 }
 

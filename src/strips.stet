@@ -1,0 +1,98 @@
+// A strip for each region, which is darker while the region is more underrepresented.
+import markup
+import ./axis { Axis }
+import ./election { Election }
+import ./regions { Coverage, Shortfall }
+import ./svg { plot_left, plot_right }
+import ./timeline { Step, Timeline }
+import ./words
+
+const strip_height = 18.0
+const strip_spacing = 22.0
+
+table color(shortfall: Shortfall) -> Str {
+  :even   => svg.wash
+  :slight => "#fbe3b6"
+  :clear  => "#f2ad5c"
+  :severe => "#c8641b"
+}
+
+table meaning(shortfall: Shortfall) -> Str {
+  :even   => "its due or more"
+  :slight => "a little short"
+  :clear  => "under 80% of its due"
+  :severe => "under half of its due"
+}
+
+// A shortfall that lasts until the next stretch begins.
+data Stretch { since: Moment, shortfall: Shortfall }
+
+// Every region is even until its first stretch.
+fn stretches_by_region(steps: [Step], registered: [Size]) -> List<List<Stretch>> {
+  electorate = registered.sum()
+  var by_region = List.filled(registered.size, List<Stretch>())
+  for step in steps {
+    whole = Coverage { voters_in: step.voters_in.sum(), registered: electorate }
+    for region, edit stretches in by_region {
+      coverage = Coverage { voters_in: step.voters_in[region], registered: registered[region] }
+      shortfall = regions.shortfall(coverage, whole)
+      if shortfall != (stretches.last()?.shortfall else :even) {
+        stretches.push(Stretch { since: step.time, shortfall })
+      }
+    }
+  }
+
+  by_region
+}
+
+pub fn height(election: Election) -> F64 { F64(election.regions.size) * strip_spacing }
+
+pub fn draw(election: Election, timeline: Timeline, axis: Axis, top: F64) -> Html {
+  registered = regions.registered_by_region(election)
+  var shapes: Html = ""
+  for region, stretches in stretches_by_region(timeline.steps, registered) {
+    y = top + F64(region) * strip_spacing
+    shapes.add(svg.side_name(y + 14.0, election.regions[region], :body, svg.ink))
+    shapes.add(strip(stretches, axis, y))
+    coverage = Coverage {
+      voters_in: timeline.count.voters_in[region],
+      registered: registered[region],
+    }
+
+    shapes.add(svg.text(plot_right + 10.0, y + 13.0, progress(coverage)))
+  }
+
+  shapes
+}
+
+// This rounds down, so that 100% means that nobody is missing.
+fn progress(coverage: Coverage) -> Text {
+  if coverage.registered == 0 { return "no voters" }
+  "{words.percent(coverage.voters_in, coverage.registered, :floor)} in"
+}
+
+fn strip(stretches: [Stretch], axis: Axis, y: F64) -> Html {
+  var shapes = svg.rect(plot_left, y, plot_right - plot_left, strip_height, color(:even))
+  for at, stretch in stretches {
+    if stretch.shortfall == :even { continue }
+    left = axis.x(stretch.since)
+    right = stretches.get(at + 1).map(next => axis.x(next.since)) else plot_right
+    shapes.add(svg.rect(left, y, right - left, strip_height, color(stretch.shortfall)))
+  }
+
+  // Smoothed edges would leave a pale seam between two stretches.
+  "<g shape-rendering=\"crispEdges\">{shapes}</g>\n"
+}
+
+pub fn legend(top: F64) -> Html {
+  var shapes: Html = "", x = plot_left
+  for shortfall in Shortfall.all {
+    shapes.add(svg.rect(x, top, 24.0, 14.0, color(shortfall)))
+    shapes.add(svg.text(x + 31.0, top + 11.0, meaning(shortfall)))
+    x += 46.0 + svg.Font.small.width(meaning(shortfall))
+  }
+
+  note = "A region is due the same part of the counted stations' voters as it has of all registered voters."
+  shapes.add(svg.text(plot_left, top + 34.0, note))
+  shapes
+}
