@@ -1,6 +1,5 @@
 // Marks when calls were made and withdrawn, and the reports that explain it.
 import markup
-import unicode
 import ./axis { Axis }
 import ./bands
 import ./election { Election, Report }
@@ -35,7 +34,7 @@ pub type Flag { text: Text, left: F64, width: F64, row: Int }
 pub fn place_flags(election: Election, changes: [Change], axis: Axis) -> List<Flag> {
   var flags = List<Flag>()
   for change in changes.last_items(max_flags) {
-    text = unicode.truncate(caption(election, change), 140)
+    text = svg.Font.label.shorten(caption(election, change), plot_right - margin)
     width = svg.Font.label.width(text) + 16.0
     left = max(axis.x(change.time) + 1.0 - width, margin)
     in_the_way = flags.filter(flag => flag.left + flag.width + 6.0 > left)

@@ -25,8 +25,18 @@ pub table Font | size: Int | weight: Int {
   small        | 12        | 400
 }
 
-// An estimate on the wide side, since the viewer chooses the typeface.
-pub fn Font.width(self, words: Str) -> F64 { 0.56 * F64(@size * unicode.display_width(words)) }
+// This is an estimate, since the viewer chooses the typeface.
+pub fn Font.width(self, words: Str) -> F64 {
+  capitals = words.char_list().count(letter => unicode.is_upper(letter))
+  F64(@size) * (0.54 * F64(unicode.display_width(words)) + 0.22 * F64(capitals))
+}
+
+pub fn Font.shorten(self, words: Str, room: F64) -> Text {
+  // No column is narrower than half the font's size.
+  var columns = (2.0 * room / F64(@size)).to_int() else panic("the room is part of the page")
+  while @width(unicode.truncate(words, columns)) > room { columns -= 1 }
+  unicode.truncate(words, columns)
+}
 
 pub fn px(length: F64) -> Text { length.to_fixed(1) }
 
@@ -46,7 +56,8 @@ pub fn text(
 
 // Shortens a name to fit on the left of the plot. A tooltip has the whole of it.
 pub fn side_name(y: F64, name: Str, font: Font, color: Str) -> Html {
-  with_tooltip(name, text(margin, y, unicode.truncate(name, 22), font, color))
+  shown = font.shorten(name, plot_left - margin - 12.0)
+  with_tooltip(name, text(margin, y, shown, font, color))
 }
 
 pub fn with_tooltip(tooltip: Str, shape: Html) -> Html {
@@ -105,4 +116,9 @@ pub fn staircase(levels: [Point], end: F64 = plot_right) -> List<Point> {
 test "a staircase has corners only where the level changes" {
   levels = [Point { x: 1.0, y: 5.0 }, Point { x: 2.0, y: 5.0 }, Point { x: 3.0, y: 7.0 }]
   expect coordinates(staircase(levels)) == "1.0,5.0 3.0,5.0 3.0,7.0 1076.0,7.0"
+}
+
+test "a name in capitals is cut sooner" {
+  expect Font.name.shorten("maximilian", 90.0) == "maximilian"
+  expect Font.name.shorten("MAXIMILIAN", 90.0) == "MAXIMIL…"
 }
