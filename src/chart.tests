@@ -59,7 +59,7 @@ test "any count can be drawn" (phoned: List<Phoned>) {
 test "a withdrawn call is flagged beside the correction that withdrew it" {
   picture = drawn(election_with([100, 50], [report(1, 0, [90, 5, 5]), report(7, 0, [900, 5, 5])]))
   expect picture.contains(">No result is certain yet</text>")
-  expect picture.contains(">00:01 · Ana is certain to win</text>")
+  expect picture.contains(">00:01 · Ana is certain to win (later withdrawn)</text>")
   expect picture.contains(">00:07 · Call withdrawn by a correction</text>")
   expect picture.count("◆") == 1 and picture.count("×") == 1
   expect picture.count("<title>00:07 · Station 0</title>") == 2

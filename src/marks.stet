@@ -33,8 +33,10 @@ pub type Flag { text: Text, left: F64, width: F64, row: Int }
 // A flag hangs to the left of its line, above the earlier ones, so that no line crosses it.
 pub fn place_flags(election: Election, changes: [Change], axis: Axis) -> List<Flag> {
   var flags = List<Flag>()
-  for change in changes.last_items(max_flags) {
-    text = svg.Font.label.shorten(caption(election, change), plot_right - margin)
+  flagged = changes.last_items(max_flags)
+  for at, change in flagged {
+    var text = svg.Font.label.shorten(caption(election, change), plot_right - 2.0 * margin)
+    if change.called is not none and at < flagged.size - 1 { text += " (later withdrawn)" }
     width = svg.Font.label.width(text) + 16.0
     left = max(axis.x(change.time) + 1.0 - width, margin)
     in_the_way = flags.filter(flag => flag.left + flag.width + 6.0 > left)
@@ -95,7 +97,7 @@ fn Flag.draw(self, top: F64, background: Str, foreground: Str) -> Html {
   ])
 }
 
-// A bar that's colored for as long as each call stood.
+// A bar that's colored for as long as each call stood, and pale if it was withdrawn.
 pub fn call_lane(election: Election, changes: [Change], axis: Axis, top: F64) -> Html {
   var shapes = svg.text(margin, top + 13.0, "Result certain")
   shapes.add(svg.rect(plot_left, top, plot_right - plot_left, 18.0, svg.wash))
@@ -103,7 +105,8 @@ pub fn call_lane(election: Election, changes: [Change], axis: Axis, top: F64) ->
     if change.called is none { continue }
     left = axis.x(change.time)
     right = changes.get(at + 1).map(next => axis.x(next.time)) else plot_right
-    bar = svg.rect(left, top, right - left, 18.0, color(change.called))
+    var bar = svg.rect(left, top, right - left, 18.0, color(change.called))
+    if at < changes.size - 1 { bar = "<g opacity=\"0.35\">{bar}</g>" }
     shapes.add(svg.with_tooltip(caption(election, change), bar))
   }
 
