@@ -120,7 +120,7 @@ fn Panel.band_ends(self, band: Band) -> Html {
   (best_y, worst_y) = @edges(band)
   middle = ((best_y + worst_y) / 2.0).clamp(@top + 8.0, @top + panel_height - 8.0)
   if band.worst == band.best {
-    return svg.text(x, middle + 4.0, "final", :label, color(@candidate))
+    return svg.text(x, middle + 4.0, "all in", :label, color(@candidate))
   }
 
   Html.join([

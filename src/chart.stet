@@ -15,6 +15,7 @@ pub fn chart(election: Election, timeline: Timeline) -> Text {
   changes = timeline.changes()
   var page = Page {}
   page.paragraph(words.headline(election, changes), :title, svg.ink)
+  page.paragraph(words.reason(election, timeline.count.tally()), :body, svg.ink)
   page.paragraph(progress(timeline), :body, svg.ink)
   page.paragraph(how_to_read, :body, svg.muted)
 

@@ -64,3 +64,16 @@ test "a withdrawn call is flagged beside the correction that withdrew it" {
   expect picture.count("◆") == 1 and picture.count("×") == 1
   expect picture.count("<title>00:07 · Station 0</title>") == 2
 }
+
+fn drawn_with(votes: List<Size>, outstanding: Size) -> Text {
+  drawn(election_with([10_000, outstanding], [report(0, 0, votes)]))
+}
+
+test "a margin of one vote is spelled out" {
+  expect drawn_with([4000, 5001, 0], 1000)
+    .contains("At worst, Bo ends with 5,001 of 10,001 votes, and it takes 5,001 to win.")
+  expect drawn_with([4000, 5001, 0], 1001).contains("Bo needs 1 more vote to be sure")
+  expect drawn_with([4000, 4000, 1000], 1000)
+    .contains("Nobody can do better than 5,000 of 10,000 votes, and it takes 5,001 to win.")
+  expect drawn_with([4000, 4000, 1000], 1001).contains("Each of the tied leaders needs 1,001 more")
+}

@@ -12,6 +12,10 @@ pub data Band { worst: Int, best: Int, total: Int }
 
 pub fn Tally.counted(self) -> Int { @votes.sum() }
 
+pub fn Tally.leader(self) -> Size {
+  @votes.find_max_by(votes => votes) else panic("there are at least two candidates")
+}
+
 // Both ends need every missing voter to turn out: all for rivals, or all for this candidate.
 pub fn Tally.band(self, candidate: Size) -> Band {
   require candidate < @votes.size
@@ -25,7 +29,7 @@ pub fn Tally.call(self) -> Outcome? {
   claim result == @certain_outcome()
 
   // All the bands are equally wide, so the leader's decides.
-  leader = @votes.find_max_by(votes => votes) else panic("there are at least two candidates")
+  leader = @leader()
   band = @band(leader)
   if 2 * band.worst > band.total { return :win(leader) }
   if 2 * band.best <= band.total { return :runoff }

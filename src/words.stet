@@ -19,7 +19,7 @@ pub fn worst(band: Band) -> Text { percent(band.worst, band.total, :floor) }
 pub fn best(band: Band) -> Text { percent(band.best, band.total, :ceiling) }
 
 pub fn range(band: Band) -> Text {
-  if band.worst == band.best { "final" } else { "can finish {worst(band)} to {best(band)}" }
+  if band.worst == band.best { "all in" } else { "can finish {worst(band)} to {best(band)}" }
 }
 
 pub fn day(moment: Moment) -> Text {
@@ -60,6 +60,23 @@ pub fn headline(election: Election, changes: [Change]) -> Text {
   }
 
   if election.reports.is_empty() { "No reports yet" } else { "No result is certain yet" }
+}
+
+// The whole votes behind the headline. Percentages can't show a margin of one vote.
+pub fn reason(election: Election, tally: Tally) -> Text {
+  leader = election.candidates[tally.leader()]
+  band = tally.band(tally.leader())
+  majority = band.total / 2 + 1
+  target = "of {band.total.with_noun("vote")}, and it takes {majority.with_commas()} to win."
+  match tally.call() {
+    some(:win(_)) => "At worst, {leader} ends with {band.worst.with_commas()} {target}"
+    some(:runoff) => "Nobody can do better than {band.best.with_commas()} {target}"
+    none => {
+      is_tied = tally.votes.count(votes => votes == band.worst) > 1
+      who = if is_tied { "Each of the tied leaders" } else { leader[..] }
+      "{who} needs {(majority - band.worst).with_noun("more vote")} to be sure of a win at any turnout."
+    }
+  }
 }
 
 expect percent(2, 3) == "66.7%"
