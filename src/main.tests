@@ -73,3 +73,31 @@ test "the chart never overwrites an input" with scenarios {
     expect read_file("stations") == stations_csv and read_file("reports") == reports_csv
   })
 }
+
+test "the extremes of time and size can be drawn" with scenarios {
+  most = 1 << 56
+  votes = each(0, 1, most)
+  with_tool(() => {
+    write_file("stations", "station,region,registered\nMill,North,{most}\nQuay,South,0")
+    write_file(
+      "reports",
+      """
+        time,station,Ana,Bo
+        0000-01-01 00:00,Mill,{most},{most}
+        9999-12-31 23:59,Mill,{votes},0
+        """,
+    )
+    ran = run_command("stations reports")
+    expect ran.exit_code == 0
+    expect ran.stdout.contains(if votes == 0 { ">A runoff is certain" } else { ">Ana is certain" })
+  })
+}
+
+test "damaged reports are refused or drawn, and never crash" (position: u16, new_byte: u8?) {
+  var damaged = copy reports_csv.bytes
+  at = Int(position) % damaged.size
+  if new_byte is some(byte) { damaged[at] = byte } else { damaged.truncate(at) }
+  register = input.parse_stations(stations_csv)
+  election = input.parse_reports(damaged.utf8_lossy(), register) catch _ { return }
+  expect chart(election, replay(election)).ends_with("</svg>\n")
+}
