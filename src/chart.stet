@@ -33,7 +33,7 @@ pub fn chart(election: Election, timeline: Timeline) -> Text {
 
   page.y += 14.0
   page.add(bands.draw(election, timeline, axis, page.y), bands.height(election))
-  page.y += 18.0
+  page.add(axis.labels(page.y), 36.0)
   page.paragraph("Underrepresented regions", :name, svg.ink)
   page.y += 6.0
   page.add(strips.draw(election, timeline, axis, page.y), strips.height(election))

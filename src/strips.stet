@@ -18,10 +18,10 @@ table color(shortfall: Shortfall) -> Str {
 }
 
 table meaning(shortfall: Shortfall) -> Str {
-  :even   => "its due or more"
+  :even   => "fair share or more"
   :slight => "a little short"
-  :clear  => "under 80% of its due"
-  :severe => "under half of its due"
+  :clear  => "under 80% of its share"
+  :severe => "under half of its share"
 }
 
 // A shortfall that lasts until the next stretch begins.
@@ -92,7 +92,7 @@ pub fn legend(top: F64) -> Html {
     x += 46.0 + svg.Font.small.width(meaning(shortfall))
   }
 
-  note = "A region is due the same part of the counted stations' voters as it has of all registered voters."
+  note = "A region has its fair share when it makes up as much of the counted stations' voters as of all registered voters."
   shapes.add(svg.text(plot_left, top + 34.0, note))
   shapes
 }
