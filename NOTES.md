@@ -29,3 +29,9 @@
 - An empty cell for a candidate is a mistake and not a zero. An empty `spoiled` cell is a zero.
 - No number, and no total of registered voters, may be above 2^56, so that sums stay exact.
 - Only the last eight changes of call get a flag. Earlier ones have a line and a tooltip.
+- A worst finish is rounded down and a best finish up, to a tenth of a percent. So a winner by one
+  vote can show "worst 50.0%", and the line under the headline gives the whole votes.
+- A region's "% in" is rounded down. No region is underrepresented before a station is counted.
+- A runoff call doesn't say who is in the runoff.
+- Candidates are drawn in order of votes, and regions in the order of the stations file.
+- `--out` refuses to overwrite either input file.
