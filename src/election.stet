@@ -40,9 +40,7 @@ pub fn Ballots.exceed(self, registered: Size) -> Bool {
 
   // This stops as soon as it knows, so that a wild report can't overflow the total.
   var cast: Int = @spoiled
-  for at, votes in @votes {
-    invariant cast == @spoiled + @votes[..at].sum()
-
+  for votes in @votes {
     if cast > registered { return true }
     cast += votes
   }

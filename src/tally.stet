@@ -129,8 +129,6 @@ pub proof fn progress_only_narrows(before: Tally, after: Tally, candidate: Size)
   claim wide.worst * narrow.total <= narrow.worst * wide.total
   claim narrow.best * wide.total <= wide.best * narrow.total
 
-  rivals_keep_their_votes(before.votes, after.votes)
-
   // The best share falls because the rivals' worst share rises.
   more_of_less(wide.total - wide.best, wide.total, narrow.total - narrow.best, narrow.total)
 }

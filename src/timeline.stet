@@ -26,8 +26,6 @@ pub fn replay(election: Election) -> Timeline {
   var count = Count(election), steps = List<Step>()
   for at, report in reports {
     invariant count.entries == entries_after(election, reports[..at])
-    invariant count.votes.size == election.candidates.size
-    invariant count.voters_in.size == election.regions.size
     invariant every step in steps { is_recount(election, step) }
     invariant every step in steps { at == reports.size or step.time < reports[at].time }
     invariant every done in reports[..at] {
@@ -86,7 +84,6 @@ pub fn Timeline.changes(self) -> List<Change> {
   var changes = List<Change>(), standing: Outcome? = none
   for done, step in @steps {
     invariant standing == call_before(@steps, done)
-    invariant changes == range_list(0, done).filter_map(at => change_at(@steps, at))
 
     called = step.tally.call()
     if called != standing {
