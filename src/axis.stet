@@ -45,14 +45,21 @@ pub fn Axis.grid(self, top: F64, bottom: F64) -> Html {
 pub fn Axis.labels(self, top: F64) -> Html {
   var labels: Html = ""
   for at, tick in @ticks {
-    labels.add(svg.text(@x(tick), top + 18.0, words.clock(tick), anchor: :middle))
+    labels.add(label(@x(tick), top + 18.0, words.clock(tick)))
     date = time.date(tick)
     if at == 0 or date != time.date(@ticks[at - 1]) {
-      labels.add(svg.text(@x(tick), top + 33.0, "{words.day(tick)} {date.year}", anchor: :middle))
+      labels.add(label(@x(tick), top + 33.0, "{words.day(tick)} {date.year}"))
     }
   }
 
   labels
+}
+
+// The patch of paper hides any line that would strike through the text.
+fn label(x: F64, y: F64, text: Str) -> Html {
+  width = svg.Font.small.width(text)
+  patch = svg.rect(x - width / 2.0, y - 12.0, width, 15.0, svg.paper)
+  Html.join([patch, svg.text(x, y, text, anchor: :middle)])
 }
 
 test "ticks fall on round times" {

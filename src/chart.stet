@@ -33,13 +33,15 @@ pub fn chart(election: Election, timeline: Timeline) -> Text {
 
   page.y += 14.0
   page.add(bands.draw(election, timeline, axis, page.y), bands.height(election))
-  page.add(axis.labels(page.y), 36.0)
+  times_under_bands = axis.labels(page.y)
+  page.y += 36.0
   page.paragraph("Underrepresented regions", :name, svg.ink)
   page.y += 6.0
   page.add(strips.draw(election, timeline, axis, page.y), strips.height(election))
 
-  // The marks run through the bands and the strips, so they're drawn over both.
+  // The marks pass over the bands and the strips, and under the times between them.
   page.add(marks.draw(election, changes, flags, axis, top, page.y), 0.0)
+  page.add(times_under_bands, 0.0)
   page.add(axis.labels(page.y), 52.0)
   page.add(strips.legend(page.y), 34.0)
   page.document()
