@@ -1,5 +1,6 @@
 // These tests run the real main on a simulated machine.
 import server/scenarios { CommandResult, read_file, run_command, write_file }
+import ./model { Night, last_minute }
 
 const stations_csv = "station,region,registered\nMill,North,100\nQuay,South,50\nFarm,South,10\n"
 const reports_csv = """
@@ -34,6 +35,39 @@ test "the summary tells the story of the night" with scenarios {
       Farm stays outstanding: more votes than its 10 voters
 
       """
+  })
+}
+
+fn expected_summary(night: Night) -> Text {
+  var lines = night.turns().map(turn => "{model.clock(turn.minute)} {night.news(turn)}")
+  lines.push(night.headline())
+
+  standing = night.at(last_minute)
+  for candidate, name in night.candidates {
+    (worst, best) = standing.range(candidate)
+    range = "can finish {worst.rounded_down()} to {best.rounded_up()}"
+    share = standing.share(candidate).rounded()
+    lines.push("  {name}: {share}, {if standing.missing == 0 { "all in" } else { range }}")
+  }
+
+  for station, place in night.stations {
+    if night.latest(station, last_minute) is some(row) and night.is_impossible(row) {
+      voters = place.registered.with_noun("voter")
+      lines.push("Station {station} stays outstanding: more votes than its {voters}")
+    }
+  }
+
+  lines.join("\n") + "\n"
+}
+
+test "from the two files, the summary agrees with trying every finish" (seed: u64) with scenarios {
+  night = Night(seed)
+  with_tool(() => {
+    write_file("stations", night.stations_file())
+    write_file("reports", night.reports_file())
+    ran = run_command("stations reports")
+    expect ran.stderr == expected_summary(night)
+    expect ran.exit_code == 0
   })
 }
 

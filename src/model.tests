@@ -1,0 +1,212 @@
+// Election nights as the volunteers write them down, and what the spec says about each minute of
+// one. This imports nothing from the program, so that it can't share a mistake with it.
+import random
+
+pub data Place { region: Text, registered: Int }
+pub data Row { minute: Int, station: Int, votes: List<Int>, spoiled: Int }
+
+// The rows are in the order of the file, which needn't be that of their times.
+pub data Night { candidates: List<Text>, stations: List<Place>, rows: List<Row> }
+
+// Reports come in from minute 0 to this one, and midnight falls in between.
+pub const last_minute = 7
+
+pub fn clock(minute: Int) -> Text {
+  if minute < 4 { "23:{56 + minute}" } else { "00:0{minute - 4}" }
+}
+
+// A night is tiny, so that ties, corrections and one ballot too many are all common.
+pub fn Night.new(seed: u64) -> Night {
+  var rng = random.new(seed)
+  names: List<Text> = ["Ana", "Bo", "Cy", "Di"]
+  regions: List<Text> = ["North", "South", "West"]
+  var night = Night { candidates: names[..2 + rng.below(3)], stations: [], rows: [] }
+  for _ in 0..=rng.below(4) {
+    night.stations.push(Place { region: regions[rng.below(3)], registered: rng.below(6) })
+  }
+
+  // An election with no voters at all is refused, which input.tests covers.
+  if night.stations.all(place => place.registered == 0) { night.stations[0].registered = 1 }
+
+  for _ in 0..rng.below(20) {
+    station = rng.below(night.stations.size)
+    registered = night.stations[station].registered
+    votes = List.filled(night.candidates.size, 0)
+    var row = Row { minute: rng.below(last_minute + 1), station, votes, spoiled: 0 }
+    favorite = rng.below(votes.size)
+    ballots = if rng.below(2) == 0 { registered } else { rng.below(registered + 3) }
+    for _ in 0..ballots {
+      match rng.below(6) {
+        0 => row.spoiled += 1
+        1 | 2 => row.votes[favorite] += 1
+        else => row.votes[rng.below(votes.size)] += 1
+      }
+    }
+
+    night.rows.push(row)
+  }
+
+  night
+}
+
+pub fn Night.stations_file(self) -> Text {
+  var file = "station,region,registered\n"
+  for at, place in @stations { file.add("Station {at},{place.region},{place.registered}\n") }
+  file
+}
+
+// The candidates aren't the last columns, and every other row is typed carelessly.
+pub fn Night.reports_file(self) -> Text {
+  var file = "station,spoiled,{@candidates.join(",")},note,time\n"
+  for at, row in @rows {
+    is_careless = at % 2 == 1
+    station = if is_careless { " STATION {row.station} " } else { "Station {row.station}" }
+    spoiled = if is_careless and row.spoiled == 0 { "" } else { "{row.spoiled}" }
+    votes = row.votes.map(each => "{each}").join(",")
+    date = if row.minute < 4 { "2026-11-08" } else { "2026-11-09" }
+    file.add("{station},{spoiled},{votes},{at},{date} {clock(row.minute)}\n")
+  }
+
+  file
+}
+
+// Of two rows with one time, the lower counts.
+pub fn Night.latest(self, station: Int, minute: Int) -> Row? {
+  for earlier in reverse 0..=minute {
+    found = @rows.last_where(row => row.station == station and row.minute == earlier)
+    if found is some(row) { return row }
+  }
+
+  none
+}
+
+pub fn Night.is_impossible(self, row: Row) -> Bool {
+  row.votes.sum() + row.spoiled > @stations[row.station].registered
+}
+
+pub fn Night.is_in(self, station: Int, minute: Int) -> Bool {
+  @latest(station, minute) is some(row) and not @is_impossible(row)
+}
+
+pub data Share { part: Int, whole: Int }
+
+fn Share.is_below(self, other: Share) -> Bool { @part * other.whole < other.part * @whole }
+
+fn in_tenths(tenths: Int) -> Text { "{tenths / 10}.{tenths % 10}%" }
+pub fn Share.rounded_down(self) -> Text { in_tenths(1000 * @part / @whole) }
+pub fn Share.rounded_up(self) -> Text { in_tenths((1000 * @part + @whole - 1) / @whole) }
+
+pub fn Share.rounded(self) -> Text {
+  if @whole == 0 { "–" } else { in_tenths((2000 * @part + @whole) / (2 * @whole)) }
+}
+
+// The count at one minute, and every set of votes that it could end with.
+pub data Standing { votes: List<Int>, missing: Int, finishes: List<List<Int>> }
+
+pub fn Night.at(self, minute: Int) -> Standing {
+  var votes = List.filled(@candidates.size, 0), missing = 0
+  for station, place in @stations {
+    if @is_in(station, minute) and @latest(station, minute) is some(row) {
+      for candidate, more in row.votes { votes[candidate] += more }
+    } else {
+      missing += place.registered
+    }
+  }
+
+  Standing { votes, missing, finishes: finishes(votes, missing) }
+}
+
+// Whoever isn't given to a candidate has stayed at home or spoiled their ballot.
+fn finishes(votes: [Int], missing: Int) -> List<List<Int>> {
+  first = votes.first() else return [[]]
+  var found = List<List<Int>>()
+  for late in 0..=missing {
+    for rest in finishes(votes[1..], missing - late) { found.push([first + late] + rest) }
+  }
+
+  found
+}
+
+pub type Verdict = open | runoff | win(Int)
+
+pub fn Standing.verdict(self) -> Verdict {
+  var endings = List<Verdict>()
+  for finish in @finishes {
+    winner = finish.find_where(votes => votes > finish.sum() - votes)
+    endings.push_unique(if winner is some(found) { :win(found) } else { :runoff })
+  }
+
+  if endings is [only] { only } else { :open }
+}
+
+pub fn Standing.share(self, candidate: Int) -> Share {
+  Share { part: @votes[candidate], whole: @votes.sum() }
+}
+
+// The worst and the best finish. Both are zero if the count has ended with no votes.
+pub fn Standing.range(self, candidate: Int) -> (Share, Share) {
+  shares = @finishes
+    .map(finish => Share { part: finish[candidate], whole: finish.sum() })
+    .filter(share => share.whole > 0)
+  var worst = shares.first() else Share { part: 0, whole: 1 }
+  var best = worst
+  for share in shares {
+    if share.is_below(worst) { worst = share }
+    if best.is_below(share) { best = share }
+  }
+
+  (worst, best)
+}
+
+// A minute at which the verdict changed.
+pub data Turn { minute: Int, before: Verdict, after: Verdict }
+
+pub fn Night.turns(self) -> List<Turn> {
+  var turns = List<Turn>(), before = @at(-1).verdict()
+  for minute in 0..=last_minute {
+    after = @at(minute).verdict()
+    if after != before { turns.push(Turn { minute, before, after }) }
+    before = after
+  }
+
+  turns
+}
+
+pub fn Night.news(self, turn: Turn) -> Text {
+  if turn.after == :open { return "Call withdrawn by a correction" }
+  called = @announce(turn.after)
+  if turn.before == :open { called } else { "Call reversed by a correction. {called}" }
+}
+
+pub fn Night.headline(self) -> Text {
+  if @turns().last() is some(turn) and turn.after != :open {
+    return "{@announce(turn.after)}, since {clock(turn.minute)}"
+  }
+
+  if @rows.is_empty() { "No reports yet" } else { "No result is certain yet" }
+}
+
+fn Night.announce(self, verdict: Verdict) -> Text {
+  if verdict is :win(winner) {
+    "{@candidates[winner]} is certain to win"
+  } else {
+    "A runoff is certain"
+  }
+}
+
+// The tests that draw on these nights would pass idly if nothing happened in them.
+test "the nights are eventful" {
+  nights = List.filled_by(40, seed => Night(u64(seed)))
+  turns = nights.flat_map(night => night.turns())
+  expect turns.count(turn => turn.after is :win(_)) >= 10
+  expect turns.count(turn => turn.after == :runoff) >= 10
+  expect turns.count(turn => turn.after == :open) >= 5
+  expect turns.count(turn => turn.before != :open and turn.after != :open) >= 5
+
+  only_spoiled_ballots_are_too_many = nights.sum(
+    night => night.rows.count(
+      row => night.is_impossible(row) and not night.is_impossible(Row { ..row, spoiled: 0 })
+    )
+  )
+  expect only_spoiled_ballots_are_too_many >= 5
+}
