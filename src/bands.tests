@@ -1,0 +1,78 @@
+import ./model { Night, Share, last_minute }
+import ./picture { Frame, Shape, picture_of }
+
+fn name_in(frame: Frame, night: Night) -> Shape {
+  [name] = frame.shapes.filter(shape => night.candidates.has(shape.text))
+    else panic("a panel has one name")
+  name
+}
+
+fn candidate_in(frame: Frame, night: Night) -> Int {
+  night.candidates.find(name_in(frame, night).text) else panic("the name is a candidate's")
+}
+
+test "at every minute, each panel shows its own candidate's band and share" (seed: u64) {
+  night = Night(seed)
+  picture = picture_of(night)
+  frames = picture.frames()
+  expect frames.size == night.candidates.size
+  for probe in picture.probes(night) {
+    standing = night.at(probe.minute)
+    for frame in frames {
+      candidate = candidate_in(frame, night)
+      ink = name_in(frame, night).get("fill")
+      tints = frame.shapes.filter(shape => shape.tag == "polygon")
+      lines = frame.shapes.filter(shape => shape.get("stroke") == ink)
+      edges = lines.filter(line => line.number("stroke-width") < 2.0)
+      bold = lines.filter(line => line.number("stroke-width") >= 2.0)
+
+      (worst, best) = standing.range(candidate)
+      expect tints.map(tint => tint.get("fill")) == [ink]
+      expect frame.shows(tints[0].heights_at(probe.x), [best, worst])
+      expect frame.shows(edges.flat_map(edge => edge.heights_at(probe.x)), [best, worst])
+
+      shares = [standing.share(candidate)].filter(share => share.whole > 0)
+      expect frame.shows(bold.flat_map(line => line.heights_at(probe.x)), shares)
+    }
+  }
+}
+
+test "the panels go by votes, and each gives its candidate's latest figures" (seed: u64) {
+  night = Night(seed)
+  standing = night.at(last_minute)
+  frames = picture_of(night).frames()
+  order = frames.map(frame => candidate_in(frame, night))
+  expect order
+    == List.filled_by(night.candidates.size, at => at).sorted_by(at => -standing.votes[at])
+  expect Set.of(frames.map(frame => name_in(frame, night).get("fill"))).size == frames.size
+
+  for place, frame in frames {
+    candidate = order[place]
+    (worst, best) = standing.range(candidate)
+    var expected: List<Text> = [
+      "0%",
+      "50%",
+      "100%",
+      night.candidates[candidate],
+      standing.share(candidate).rounded(),
+      standing.votes[candidate].with_noun("vote"),
+    ]
+
+    if standing.missing == 0 {
+      expected.push("all in")
+    } else {
+      expected.extend(["best {best.rounded_up()}", "worst {worst.rounded_down()}"])
+    }
+
+    texts = frame.shapes.filter(shape => shape.tag == "text")
+    expect texts.map(shape => shape.text).sorted() == expected.sorted()
+  }
+}
+
+test "each panel has one dotted line, at 50%" {
+  for frame in picture_of(Night(1)).frames() {
+    dotted = frame.shapes.filter(shape => shape.get("stroke-dasharray") is not "" | "none")
+    heights = dotted.flat_map(line => line.heights_at(plot_right - 1.0))
+    expect frame.shows(heights, [Share { part: 1, whole: 2 }])
+  }
+}
