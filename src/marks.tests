@@ -1,3 +1,5 @@
+import ./model { Night, Row, Turn, Verdict }
+import ./picture { Picture, picture_of, precision }
 import ./samples { at_minute, election_with, report }
 import ./timeline { replay }
 
@@ -34,4 +36,96 @@ test "every change has a line at its time, and only a standing call's is solid" 
   }
 
   expect picture.count(`stroke-dasharray="none"`) == size % 2
+}
+
+test "the flags go to the last eight changes" {
+  election = flip_flops(List.filled_by(10, minute => u8(minute)))
+  timeline = replay(election)
+  flags = place_flags(election, timeline.changes(), Axis(timeline.steps))
+  expect flags.map(flag => flag.text.first_bytes(5)).join(" ")
+    == "00:02 00:03 00:04 00:05 00:06 00:07 00:08 00:09"
+}
+
+// A win has the color of the winner's name.
+fn ink_for(verdict: Verdict, night: Night, picture: Picture) -> Text {
+  match verdict {
+    :win(winner) => picture.label(night.candidates[winner]).get("fill")
+    :runoff => svg.ink
+    :open => svg.muted
+  }
+}
+
+test "the bar is filled just while a result is certain, and pale if that didn't last" (seed: u64) {
+  night = Night(seed)
+  picture = picture_of(night)
+  turns = night.turns()
+  for probe in picture.probes(night) {
+    paint = picture.paint_at(picture.label("Result certain"), probe.x)
+    verdict = night.at(probe.minute).verdict()
+    if verdict == :open {
+      expect paint.get("fill") == svg.wash
+    } else {
+      expect paint.get("fill") == ink_for(verdict, night, picture)
+      expect paint.is_pale == turns.any(turn => turn.minute > probe.minute)
+    }
+  }
+}
+
+fn told(night: Night, turn: Turn) -> Text { "{model.clock(turn.minute)} · {night.news(turn)}" }
+
+test "each change has a line through every panel at its minute, and a flag on it" (seed: u64) {
+  night = Night(seed)
+  picture = picture_of(night)
+  turns = night.turns()
+  frames = picture.frames()
+  lines = picture.shapes.filter(shape => shape.tag == "polyline" and shape.tooltip != "")
+  expect lines.map(line => line.tooltip) == turns.map(turn => told(night, turn))
+  expect picture.texts().count(label => label.text.get(2) == ':' and label.text.contains(" · "))
+    == turns.size
+
+  for at, turn in turns {
+    stands = at == turns.size - 1 and turn.after != :open
+    [top, bottom] = lines[at].corners() else panic("a line has two ends")
+    expect picture.x_of(turn.minute) == top.x and bottom.x == top.x
+    expect frames.all(frame => top.y < frame.top and frame.bottom < bottom.y)
+    expect lines[at].get("stroke") == ink_for(turn.after, night, picture)
+    expect (lines[at].get("stroke-dasharray") == "none") == stands
+
+    warning = if stands or turn.after == :open { "" } else { " (later withdrawn)" }
+    flag = picture.label(told(night, turn) + warning)
+    cloth = picture.paint_at(flag, flag.x())
+    expect cloth.y() == top.y and picture.paint_at(flag, top.x - precision) == cloth
+    expect cloth.get("fill") == if stands { ink_for(turn.after, night, picture) } else { svg.wash }
+  }
+}
+
+// A lane is left out if it would be empty.
+fn expect_lane(picture: Picture, name: Str, symbol: Str, rows: [Row]) {
+  marks = picture.labels(symbol)
+  in_order = rows.sorted_by(row => row.minute)
+  expect marks.map(mark => mark.tooltip)
+    == in_order.map(row => "{model.clock(row.minute)} · Station {row.station}")
+  for at, mark in marks { expect picture.x_of(in_order[at].minute) == mark.x() }
+
+  if rows.is_empty() {
+    expect picture.labels(name).is_empty()
+  } else {
+    expect picture.beside(picture.label(name), "text").map(shape => shape.text).join("")
+      == symbol.repeat(rows.size) + rows.size.with_noun("report")
+  }
+}
+
+test "each correction and each impossible report is marked at its minute" (seed: u64) {
+  night = Night(seed)
+  picture = picture_of(night)
+  var corrections = List<Row>()
+  for at, row in night.rows {
+    is_repeat =
+      night.rows[..at].any(above => above.station == row.station and above.minute == row.minute)
+    if is_repeat or night.latest(row.station, row.minute - 1) is not none { corrections.push(row) }
+  }
+
+  expect_lane(picture, "Corrections", "◆", corrections)
+  impossible = night.rows.filter(row => night.is_impossible(row))
+  expect_lane(picture, "More votes than voters", "×", impossible)
 }

@@ -95,6 +95,26 @@ pub fn Picture.label(self, text: Str) -> Shape {
   only
 }
 
+// The shapes of one kind on the same row as `label`.
+pub fn Picture.beside(self, label: Shape, tag: Str) -> List<Shape> {
+  middle = label.y() - 4.0
+  @shapes.filter(
+    shape => shape.tag == tag
+      and shape != label
+      and if tag == "rect" {
+        shape.y() < middle < shape.y() + shape.number("height")
+      } else {
+        (shape.y() - label.y()).abs() < 3.0
+      }
+  )
+}
+
+// The rectangle that's on top at `x`, on the same row as `label`.
+pub fn Picture.paint_at(self, label: Shape, x: F64) -> Shape {
+  @beside(label, "rect").last_where(rect => rect.x() < x < rect.x() + rect.number("width"))
+    else panic("the paper is under everything")
+}
+
 // The lines that run across the plot.
 fn Picture.rules(self) -> List<Shape> {
   @shapes.filter(shape => shape.corners() is [from, to] and from.y == to.y and from.x < to.x)
