@@ -158,6 +158,40 @@ pub fn Standing.range(self, candidate: Int) -> (Share, Share) {
   (worst, best)
 }
 
+// In the order of the stations file.
+pub fn Night.regions(self) -> List<Text> {
+  Set.of(@stations.map(place => copy place.region)).keys()
+}
+
+// How many of the voters are at counted stations, in one region or else everywhere.
+pub fn Night.counted(self, minute: Int, region: Str? = none) -> Share {
+  var counted = Share { part: 0, whole: 0 }
+  for station, place in @stations {
+    if region is some(name) and name != place.region { continue }
+    counted.whole += place.registered
+    if @is_in(station, minute) { counted.part += place.registered }
+  }
+
+  counted
+}
+
+// What the legend should say of a region's shade.
+pub fn Night.representation(self, region: Str, minute: Int) -> Text {
+  (here, everywhere) = (@counted(minute, region), @counted(minute))
+  of_count = Share { part: here.part, whole: everywhere.part }
+  for (percent, meaning) in [
+    (50, "under half of its share"),
+    (80, "under 80% of its share"),
+    (100, "a little short"),
+  ] {
+    if of_count.is_below(Share { part: percent * here.whole, whole: 100 * everywhere.whole }) {
+      return meaning
+    }
+  }
+
+  "fair share or more"
+}
+
 // A minute at which the verdict changed.
 pub data Turn { minute: Int, before: Verdict, after: Verdict }
 
@@ -209,4 +243,7 @@ test "the nights are eventful" {
     )
   )
   expect only_spoiled_ballots_are_too_many >= 5
+
+  shades = nights.flat_map(night => night.regions().map(name => night.representation(name, 5)))
+  expect Set.of(shades).size == 4
 }

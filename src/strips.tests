@@ -1,3 +1,5 @@
+import ./model { Night, last_minute }
+import ./picture { Picture, picture_of }
 import ./samples { at_minute, election_with, report }
 import ./timeline { replay }
 
@@ -34,4 +36,42 @@ test "a shortfall that still holds is shaded to the end of its own region's stri
     svg.rect(left, strip_spacing, plot_right - left, strip_height, color(:severe)).xml()
   )
   expect picture.cut_text(">South</text>").1 is some(rest) and rest.contains(">30.0% in<")
+}
+
+// The words that the legend has after the swatch of this color.
+fn look_up(picture: Picture, fill: Str) -> Text {
+  first = picture.label("fair share or more")
+  [swatch] = picture.beside(first, "rect").filter(rect => rect.get("fill") == fill)
+    else panic("the legend has each shade once")
+  after = picture.texts().filter(label => label.y() == first.y() and label.x() > swatch.x())
+  after.min_by(label => label.x())?.text else panic("a swatch has a label")
+}
+
+test "at every minute, the legend says of each strip what's true of its region" (seed: u64) {
+  night = Night(seed)
+  picture = picture_of(night)
+  for region in night.regions() {
+    for probe in picture.probes(night) {
+      paint = picture.paint_at(picture.label(region), probe.x)
+      expect look_up(picture, paint.get("fill")) == night.representation(region, probe.minute)
+    }
+  }
+}
+
+test "the strips go by the stations file, and each says how much of it is in" (seed: u64) {
+  night = Night(seed)
+  picture = picture_of(night)
+  names = night.regions().map(region => picture.label(region))
+  expect names == names.sorted_by(name => name.y())
+  for name in names {
+    counted = night.counted(last_minute, name.text)
+    expect picture.beside(name, "text").map(label => label.text)
+      == [if counted.whole == 0 { "no voters" } else { "{counted.rounded_down()} in" }]
+  }
+}
+
+test "a region with one voter missing is never 100% in" {
+  election = election_with([each(999, 9_999, (1 << 56) - 1), 0, 1], [report(0, 0, [0, 0, 0])])
+  timeline = replay(election)
+  expect draw(election, timeline, Axis(timeline.steps), 0.0).xml().contains(">99.9% in<")
 }
