@@ -1,3 +1,5 @@
+import ./model { Night, last_minute }
+import ./picture { picture_of }
 import ./samples { Phoned, election_with, report, tiny_election }
 import ./timeline { replay }
 
@@ -76,4 +78,58 @@ test "a margin of one vote is spelled out" {
   expect drawn_with([4000, 4000, 1000], 1000)
     .contains("Nobody can do better than 5,000 of 10,000 votes, and it takes 5,001 to win.")
   expect drawn_with([4000, 4000, 1000], 1001).contains("Each of the tied leaders needs 1,001 more")
+}
+
+// These figures come from the finishes, and not from the formula for a band.
+fn expected_reason(night: Night) -> Text {
+  standing = night.at(last_minute)
+  most = standing.votes.max() else panic("there are candidates")
+  turnout = standing.finishes.map(finish => finish.sum()).max() else panic("a count can finish")
+  var majority = 0
+  while majority <= turnout - majority { majority += 1 }
+
+  target = "of {turnout.with_noun("vote")}, and it takes {majority} to win."
+  match standing.verdict() {
+    :win(winner) => "At worst, {night.candidates[winner]} ends with {most} {target}"
+    :runoff => "Nobody can do better than {most + standing.missing} {target}"
+    :open => {
+      leader = standing.votes.find(most) else panic("somebody has the most")
+      is_tied = standing.votes[leader + 1..].has(most)
+      who = if is_tied { "Each of the tied leaders" } else { night.candidates[leader][..] }
+      "{who} needs {(majority - most).with_noun("more vote")} to be sure of a win at any turnout."
+    }
+  }
+}
+
+fn expected_progress(night: Night) -> Text {
+  standing = night.at(last_minute)
+  stations = List.filled_by(night.stations.size, at => at)
+  stations_in = stations.count(station => night.is_in(station, last_minute))
+  "{stations_in} of {stations.size.with_noun("station")} in · "
+    + "{standing.votes.sum().with_noun("vote")} counted · "
+    + "{standing.missing.with_noun("voter")} outstanding"
+}
+
+test "the lines at the top agree with trying every finish" (seed: u64) {
+  night = Night(seed)
+  expect picture_of(night).texts()[..3].map(line => line.text)
+    == [night.headline(), expected_reason(night), expected_progress(night)]
+}
+
+test "a station with more votes than voters isn't in" {
+  picture = drawn(election_with([100, 50], [report(1, 0, [90, 5, 6]), report(2, 1, [1, 2, 3])]))
+  expect picture.contains(">1 of 2 stations in · 6 votes counted · 100 voters outstanding<")
+}
+
+test "both time axes give the date at their start, and again at midnight" {
+  row = model.Row { minute: 2, station: 0, votes: [0, 0], spoiled: 0 }
+  picture = picture_of(Night {
+    candidates: ["Ana", "Bo"],
+    stations: [model.Place { region: "North", registered: 1 }],
+    rows: [row, model.Row { ..row, minute: 5 }],
+  })
+
+  for (date, minute) in [("8 Nov 2026", 1), ("9 Nov 2026", 4)] {
+    expect picture.labels(date).map(label => picture.x_of(minute) == label.x()) == [true, true]
+  }
 }

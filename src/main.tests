@@ -1,6 +1,7 @@
 // These tests run the real main on a simulated machine.
 import server/scenarios { CommandResult, read_file, run_command, write_file }
 import ./model { Night, last_minute }
+import ./picture { Picture, picture_of }
 
 const stations_csv = "station,region,registered\nMill,North,100\nQuay,South,50\nFarm,South,10\n"
 const reports_csv = """
@@ -68,6 +69,9 @@ test "from the two files, the summary agrees with trying every finish" (seed: u6
     ran = run_command("stations reports")
     expect ran.stderr == expected_summary(night)
     expect ran.exit_code == 0
+
+    // So what the other tests read from `picture_of` is true of the command's chart.
+    expect Picture(ran.stdout) == picture_of(night)
   })
 }
 
