@@ -1,5 +1,7 @@
 #!/usr/bin/env python3
-# Runs the built program on a national count, and checks its call against a count made here.
+# Runs the built program on a national count, and checks its call and its bands against a count
+# made here.
+import bisect
 import datetime
 import os
 import random
@@ -46,6 +48,52 @@ for second in sorted(by_second):
 
 command = [os.environ["PROGRAM"], "stations.csv", "reports.csv"]
 picture = subprocess.run(command, check=True, capture_output=True).stdout
-headline = ElementTree.fromstring(picture).find("{http://www.w3.org/2000/svg}text").text
+chart = ElementTree.fromstring(picture)
+headline = chart.find("{*}text").text
 assert headline == "Ana is certain to win, since " + f"{since:%H:%M:%S}".removesuffix(":00"), headline
 assert len(picture) < 4_000_000, len(picture)
+
+# Here each step is too small to see, and most are left out. That mustn't add up to an error.
+# `counts[second]` has the votes and the outstanding voters at the end of that second.
+counted, totals, outstanding, counts = {}, [0] * len(SUPPORT), sum(registered), []
+for second in range(SECONDS):
+    for station, votes in by_second.get(second, []):
+        if station in counted:
+            totals = [total - earlier for total, earlier in zip(totals, counted.pop(station))]
+            outstanding += registered[station]
+        if sum(votes) <= registered[station]:
+            counted[station] = votes
+            totals = [total + more for total, more in zip(totals, votes)]
+            outstanding -= registered[station]
+    counts.append((totals, outstanding))
+
+
+def corners(shape):
+    return [tuple(map(float, point.split(","))) for point in shape.get("points").split()]
+
+
+label_x = {label.text: float(label.get("x")) for label in chart.iterfind("{*}text")}
+pixels_per_second = (label_x["05:00"] - label_x["21:00"]) / (8 * 3600)
+PRECISION = 0.15  # pixels
+blur = round(PRECISION / pixels_per_second)
+
+# SUPPORT is in order of votes, as the panels are.
+bands = chart.findall("{*}polygon")
+shares = chart.findall("{*}polyline[@stroke-width='2.4']")
+assert len(bands) == len(shares) == len(SUPPORT)
+for candidate, (band, share) in enumerate(zip(bands, shares)):
+    outline = corners(band)
+    top, bottom = outline[0][1], outline[-1][1]  # Before any report, anything is possible.
+    turn = outline.index(max(outline, key=lambda corner: corner[0])) + 1
+    for name, line, fraction in [
+        ("best", outline[:turn], lambda votes, out: (votes[candidate] + out) / (sum(votes) + out)),
+        ("worst", outline[turn:][::-1], lambda votes, out: votes[candidate] / (sum(votes) + out)),
+        ("share", corners(share), lambda votes, out: votes[candidate] / sum(votes)),
+    ]:
+        xs = [x for x, _ in line]
+        for second in range(min(by_second) + 60, SECONDS - 60, 60):
+            x = label_x["21:00"] + (second - 3600) * pixels_per_second
+            drawn = line[bisect.bisect(xs, x) - 1][1]
+            nearby = counts[second - blur : second + blur + 1]
+            due = [bottom + (top - bottom) * fraction(*count) for count in nearby]
+            assert min(due) - PRECISION < drawn < max(due) + PRECISION, (candidate, name, second)
