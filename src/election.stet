@@ -21,10 +21,27 @@ pub data Election {
     every report in reports { report.ballots.votes.size == candidates.size },
     every at in 1..reports.size { reports[at - 1].time <= reports[at].time }
 
-// The reports from stations that had already reported.
+// Whether the report at this position is from a station that had already reported.
+pub spec fn is_correction(reports: [Report], at: Int) -> Bool {
+  0 <= at < reports.size
+    and any earlier in 0..at { reports[earlier].station == reports[at].station }
+}
+
+spec fn correction_at(reports: [Report], at: Int) -> Report? {
+  if is_correction(reports, at) { reports[at] } else { none }
+}
+
 pub fn Election.corrections(self) -> List<Report> {
+  claim result == range_list(0, @reports.size).filter_map(at => correction_at(@reports, at))
+
   var heard_from = Set<Size>(), corrections = List<Report>()
-  for report in @reports {
+  for at, report in @reports {
+    invariant every station: Size {
+      heard_from.has(station) == any earlier in 0..at { @reports[earlier].station == station }
+    }
+
+    invariant corrections == range_list(0, at).filter_map(done => correction_at(@reports, done))
+
     if not heard_from.add(report.station) { corrections.push(report) }
   }
 
@@ -32,6 +49,11 @@ pub fn Election.corrections(self) -> List<Report> {
 }
 
 pub fn Election.impossible_reports(self) -> List<Report> {
+  claim result == @reports.filter(
+    report => report.ballots.votes.sum() + report.ballots.spoiled
+      > @stations[report.station].registered
+  )
+
   @reports.filter(report => report.ballots.exceed(@stations[report.station].registered))
 }
 
