@@ -141,6 +141,9 @@ proof fn more_of_less(part: Int, whole: Int, larger_part: Int, smaller_whole: In
 pub proof fn progress_keeps_a_call(before: Tally, after: Tally) {
   require after.is_progress_from(before)
   claim if before.call() is not none { after.call() == before.call() }
+  claim if before.certain_outcome() is not none {
+    after.certain_outcome() == before.certain_outcome()
+  }
 
   rivals_keep_their_votes(before.votes, after.votes)
 }

@@ -1,6 +1,6 @@
 // Replays the reports, to find how the count stood at each time and when the call changed.
 import ./count { Count, Entry, adds_up }
-import ./election { Ballots, Election, Report }
+import ./election { Ballots, Election, Report, is_correction }
 import ./tally { Outcome, Tally }
 
 // The count once every report up to `time` is in. `reports_in` is how many reports that is.
@@ -21,6 +21,14 @@ pub fn replay(election: Election) -> Timeline {
 
   claim every at in 1..result.steps.size { result.steps[at - 1].time < result.steps[at].time }
   claim result.count.entries == entries_after(election, election.reports)
+  claim every at in 1..result.steps.size {
+    is_explained(
+      election.reports,
+      result.steps[at - 1].tally,
+      result.steps[at].tally,
+      result.steps[at].time,
+    )
+  }
 
   reports = election.reports
   var count = Count(election), steps = List<Step>()
@@ -33,6 +41,15 @@ pub fn replay(election: Election) -> Timeline {
         or any step in steps { step.time == done.time }
     }
 
+    invariant every done in 1..steps.size {
+      is_explained(reports, steps[done - 1].tally, steps[done].tally, steps[done].time)
+    }
+
+    invariant if at < reports.size and steps.last() is some(last) {
+      is_explained(reports, last.tally, count.tally(), reports[at].time)
+    }
+
+    prove if count.entries[report.station].is_in() { is_correction(reports, at) }
     count.record(report.station, report.ballots)
     if reports.get(at + 1) is some(next) and next.time == report.time { continue }
     steps.push(Step {
@@ -47,6 +64,10 @@ pub fn replay(election: Election) -> Timeline {
 }
 
 spec fn latest_ballots(reports: [Report], station: Int) -> Ballots? {
+  claim if result is not none {
+    any at in 0..reports.size { reports[at].station == station }
+  }
+
   last = reports.last() else return none
   if last.station == station {
     last.ballots
@@ -78,6 +99,12 @@ pub spec fn is_recount(election: Election, step: Step) -> Bool {
     )
 }
 
+// Whether the count only went forward, or else a correction came in at `time`.
+pub spec fn is_explained(reports: [Report], before: Tally, after: Tally, time: Moment) -> Bool {
+  after.is_progress_from(before)
+    or any at in 0..reports.size { is_correction(reports, at) and reports[at].time == time }
+}
+
 pub fn Timeline.changes(self) -> List<Change> {
   claim result == range_list(0, @steps.size).filter_map(at => change_at(@steps, at))
 
@@ -105,4 +132,43 @@ spec fn change_at(steps: [Step], at: Int) -> Change? {
   withdrawn = call_before(steps, at)
   called = step.tally.certain_outcome()
   if called == withdrawn { none } else { Change { time: step.time, withdrawn, called } }
+}
+
+// Whether the chart's row of corrections has one at `time`.
+spec fn has_one_at(corrections: [Report], time: Moment) -> Bool {
+  any correction in corrections { correction.time == time }
+}
+
+// A band starts as wide as it can be, so the first step can't widen it.
+pub proof fn only_a_correction_widens_a_band(election: Election, at: Size, candidate: Size) {
+  spec steps = replay(election).steps
+
+  require 1 <= at < steps.size, candidate < election.candidates.size
+  require not has_one_at(election.corrections(), steps[at].time)
+
+  claim if steps[at - 1].tally.band(candidate) returns before
+      and steps[at].tally.band(candidate) returns after {
+    before.worst * after.total <= after.worst * before.total
+      and after.best * before.total <= before.best * after.total
+  }
+
+  tally.progress_only_narrows(steps[at - 1].tally, steps[at].tally, candidate)
+}
+
+// This covers a call that's reversed as well.
+pub proof fn only_a_correction_withdraws_a_call(election: Election, change: Change) {
+  spec timeline = replay(election)
+
+  require timeline.changes().has(change), change.withdrawn is not none
+
+  claim has_one_at(election.corrections(), change.time)
+
+  spec steps = timeline.steps
+  prove every at in 1..steps.size {
+    if change_at(steps, at) == change { not steps[at].tally.is_progress_from(steps[at - 1].tally) }
+  } by {
+    if steps[at].tally.is_progress_from(steps[at - 1].tally) {
+      tally.progress_keeps_a_call(steps[at - 1].tally, steps[at].tally)
+    }
+  }
 }
