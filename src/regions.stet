@@ -1,6 +1,7 @@
 // Which regions are underrepresented so far. This goes by registered voters, since the turnout at
 // a missing station isn't known.
 import ./election { Election }
+import ./timeline { Step }
 
 // The registered voters in an area, and how many of them are at its counted stations.
 pub data Coverage { voters_in: Size, registered: Size }
@@ -19,7 +20,17 @@ pub fn registered_by_region(election: Election) -> List<Size> {
   totals
 }
 
+// The shades, as the legend words them. A region's part of the count is `here_in / all_in`, and its
+// share is `here / all`.
+spec fn shade(here_in: Int, here: Int, all_in: Int, all: Int) -> Shortfall {
+  if 100 * (here_in * all) < 50 * (here * all_in) { return :severe }
+  if 100 * (here_in * all) < 80 * (here * all_in) { return :clear }
+  if here_in * all < here * all_in { :slight } else { :even }
+}
+
 pub fn shortfall(region: Coverage, whole: Coverage) -> Shortfall {
+  claim result == shade(region.voters_in, region.registered, whole.voters_in, whole.registered)
+
   // This is region.voters_in / whole.voters_in < region.registered / whole.registered, unrounded.
   claim (result != :even)
     == (region.voters_in * whole.registered < region.registered * whole.voters_in)
@@ -38,6 +49,76 @@ pub fn shortfall(region: Coverage, whole: Coverage) -> Shortfall {
   if actual >= due { return :even }
   if 5 * actual >= 4 * due { return :slight }
   if 2 * actual >= due { :clear } else { :severe }
+}
+
+// A shortfall that lasts until the next stretch begins.
+pub data Stretch { since: Moment, shortfall: Shortfall }
+
+// Every region is even until its first stretch.
+spec fn shown_at(stretches: [Stretch], time: Moment) -> Shortfall {
+  last = stretches.last() else return :even
+  if last.since <= time { last.shortfall } else { shown_at(stretches[..stretches.size - 1], time) }
+}
+
+spec fn due_at(steps: [Step], registered: [Size], region: Int, time: Moment) -> Shortfall {
+  last = steps.last() else return :even
+  if last.time > time {
+    return due_at(steps[..steps.size - 1], registered, region, time)
+  }
+
+  shade(
+    last.voters_in.get(region) else 0,
+    registered.get(region) else 0,
+    last.voters_in.sum(),
+    registered.sum(),
+  )
+}
+
+spec fn follows(stretches: [Stretch], steps: [Step], registered: [Size], region: Int) -> Bool {
+  (if stretches.last() is some(last) { steps.last() is some(step) and last.since <= step.time })
+    and every time: Moment {
+      shown_at(stretches, time) == due_at(steps, registered, region, time)
+    }
+}
+
+pub fn stretches_by_region(election: Election, steps: [Step]) -> List<List<Stretch>> {
+  require every at in 1..steps.size { steps[at - 1].time < steps[at].time }
+  claim result.size == election.regions.size
+  claim every region, stretches in result {
+    every time: Moment {
+      shown_at(stretches, time) == due_at(steps, registered_by_region(election), region, time)
+    }
+  }
+
+  registered = registered_by_region(election)
+  electorate = registered.sum()
+  var by_region = List.filled(registered.size, List<Stretch>())
+  for done, step in steps {
+    invariant by_region.size == registered.size
+    invariant every region, stretches in by_region {
+      follows(stretches, steps[..done], registered, region)
+    }
+
+    whole = Coverage { voters_in: step.voters_in.sum(), registered: electorate }
+    for region, edit stretches in by_region {
+      invariant by_region.size == registered.size
+      invariant every other in 0..region {
+        follows(by_region[other], steps[..done + 1], registered, other)
+      }
+
+      invariant every other in region..by_region.size {
+        follows(by_region[other], steps[..done], registered, other)
+      }
+
+      coverage = Coverage { voters_in: step.voters_in[region], registered: registered[region] }
+      found = shortfall(coverage, whole)
+      if found != (stretches.last()?.shortfall else :even) {
+        stretches.push(Stretch { since: step.time, shortfall: found })
+      }
+    }
+  }
+
+  by_region
 }
 
 test "one voter moves a region from one shade to the next" {

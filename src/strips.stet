@@ -2,9 +2,9 @@
 import markup
 import ./axis { Axis }
 import ./election { Election }
-import ./regions { Coverage, Shortfall }
+import ./regions { Coverage, Shortfall, Stretch }
 import ./svg { plot_left, plot_right }
-import ./timeline { Step, Timeline }
+import ./timeline { Timeline }
 import ./words
 
 const strip_height = 18.0
@@ -24,33 +24,12 @@ table meaning(shortfall: Shortfall) -> Str {
   :severe => "under half of its share"
 }
 
-// A shortfall that lasts until the next stretch begins.
-data Stretch { since: Moment, shortfall: Shortfall }
-
-// Every region is even until its first stretch.
-fn stretches_by_region(steps: [Step], registered: [Size]) -> List<List<Stretch>> {
-  electorate = registered.sum()
-  var by_region = List.filled(registered.size, List<Stretch>())
-  for step in steps {
-    whole = Coverage { voters_in: step.voters_in.sum(), registered: electorate }
-    for region, edit stretches in by_region {
-      coverage = Coverage { voters_in: step.voters_in[region], registered: registered[region] }
-      shortfall = regions.shortfall(coverage, whole)
-      if shortfall != (stretches.last()?.shortfall else :even) {
-        stretches.push(Stretch { since: step.time, shortfall })
-      }
-    }
-  }
-
-  by_region
-}
-
 pub fn height(election: Election) -> F64 { F64(election.regions.size) * strip_spacing }
 
 pub fn draw(election: Election, timeline: Timeline, axis: Axis, top: F64) -> Html {
   registered = regions.registered_by_region(election)
   var shapes: Html = ""
-  for region, stretches in stretches_by_region(timeline.steps, registered) {
+  for region, stretches in regions.stretches_by_region(election, timeline.steps) {
     y = top + F64(region) * strip_spacing
     shapes.add(svg.side_name(y + 14.0, election.regions[region], :body, svg.ink))
     shapes.add(strip(stretches, axis, y))

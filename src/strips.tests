@@ -20,7 +20,7 @@ fn sample() -> Election {
 
 test "regions fall behind and catch up, and an impossible correction sets one back" {
   election = sample()
-  found = stretches_by_region(replay(election).steps, regions.registered_by_region(election))
+  found = regions.stretches_by_region(election, replay(election).steps)
   expect found.map(
     stretches => stretches.map(each => "{words.clock(each.since)} {each.shortfall.name}").join(", ")
   ) == ["00:03 clear, 00:04 even", "00:01 severe, 00:02 clear, 00:03 even, 00:05 severe"]
