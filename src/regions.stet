@@ -1,7 +1,8 @@
 // Which regions are underrepresented so far. This goes by registered voters, since the turnout at
 // a missing station isn't known.
-import ./election { Election }
-import ./timeline { Step }
+import ./count { Entry }
+import ./election { Election, Station }
+import ./timeline { Step, entries_at, replay, step_at }
 
 // The registered voters in an area, and how many of them are at its counted stations.
 pub data Coverage { voters_in: Size, registered: Size }
@@ -9,11 +10,16 @@ pub data Coverage { voters_in: Size, registered: Size }
 // How far a region's part of the count falls short of its part of the electorate.
 pub type Shortfall = even | slight | clear | severe
 
+spec fn voters_of(election: Election, region: Int) -> Int {
+  election.stations.sum(each => if each.region == region { each.registered } else { 0 })
+}
+
+spec fn all_voters(election: Election) -> Int { election.stations.sum(each => each.registered) }
+
 pub fn registered_by_region(election: Election) -> List<Size> {
   claim result.size == election.regions.size
-  claim every region, total in result {
-    total == election.stations.sum(each => if each.region == region { each.registered } else { 0 })
-  }
+  claim every region, total in result { total == voters_of(election, region) }
+  claim result.sum() == all_voters(election)
 
   var totals = List.filled(election.regions.size, Size(0))
   for station in election.stations { totals[station.region] += station.registered }
@@ -60,24 +66,16 @@ spec fn shown_at(stretches: [Stretch], time: Moment) -> Shortfall {
   if last.since <= time { last.shortfall } else { shown_at(stretches[..stretches.size - 1], time) }
 }
 
-spec fn due_at(steps: [Step], registered: [Size], region: Int, time: Moment) -> Shortfall {
-  last = steps.last() else return :even
-  if last.time > time {
-    return due_at(steps[..steps.size - 1], registered, region, time)
-  }
-
-  shade(
-    last.voters_in.get(region) else 0,
-    registered.get(region) else 0,
-    last.voters_in.sum(),
-    registered.sum(),
-  )
+spec fn due_at(election: Election, steps: [Step], region: Int, time: Moment) -> Shortfall {
+  step = step_at(steps, time) else return :even
+  here_in = step.voters_in.get(region) else 0
+  shade(here_in, voters_of(election, region), step.voters_in.sum(), all_voters(election))
 }
 
-spec fn follows(stretches: [Stretch], steps: [Step], registered: [Size], region: Int) -> Bool {
+spec fn follows(stretches: [Stretch], election: Election, steps: [Step], region: Int) -> Bool {
   (if stretches.last() is some(last) { steps.last() is some(step) and last.since <= step.time })
     and every time: Moment {
-      shown_at(stretches, time) == due_at(steps, registered, region, time)
+      shown_at(stretches, time) == due_at(election, steps, region, time)
     }
 }
 
@@ -86,7 +84,7 @@ pub fn stretches_by_region(election: Election, steps: [Step]) -> List<List<Stret
   claim result.size == election.regions.size
   claim every region, stretches in result {
     every time: Moment {
-      shown_at(stretches, time) == due_at(steps, registered_by_region(election), region, time)
+      shown_at(stretches, time) == due_at(election, steps, region, time)
     }
   }
 
@@ -96,18 +94,18 @@ pub fn stretches_by_region(election: Election, steps: [Step]) -> List<List<Stret
   for done, step in steps {
     invariant by_region.size == registered.size
     invariant every region, stretches in by_region {
-      follows(stretches, steps[..done], registered, region)
+      follows(stretches, election, steps[..done], region)
     }
 
     whole = Coverage { voters_in: step.voters_in.sum(), registered: electorate }
     for region, edit stretches in by_region {
       invariant by_region.size == registered.size
       invariant every other in 0..region {
-        follows(by_region[other], steps[..done + 1], registered, other)
+        follows(by_region[other], election, steps[..done + 1], other)
       }
 
       invariant every other in region..by_region.size {
-        follows(by_region[other], steps[..done], registered, other)
+        follows(by_region[other], election, steps[..done], other)
       }
 
       coverage = Coverage { voters_in: step.voters_in[region], registered: registered[region] }
@@ -119,6 +117,47 @@ pub fn stretches_by_region(election: Election, steps: [Step]) -> List<List<Stret
   }
 
   by_region
+}
+
+// Rule 7, from the reports to the stretches. Every figure in it is added up from the stations.
+pub proof fn shaded_exactly_while_underrepresented(election: Election, region: Size, time: Moment) {
+  require region < election.regions.size, replay(election) returns _
+  require stretches_by_region(election, replay(election).steps) returns _
+
+  spec entries = entries_at(election, time)
+  spec here_in = entries.sum(entry => entry.voters_in(region))
+  spec all_in = entries.sum(entry => entry.voters_in(entry.region))
+  spec here = voters_of(election, region)
+  spec all = all_voters(election)
+  spec steps = replay(election).steps
+  spec shown = shown_at(stretches_by_region(election, steps)[region], time)
+  claim shown == shade(here_in, here, all_in, all)
+  claim (shown != :even) == (here_in * all < here * all_in)
+
+  timeline.every_moment_is_a_recount(election, time)
+  if step_at(steps, time) is some(step) {
+    regions_hold_every_counted_voter(entries, step.voters_in)
+    prove step.voters_in.size == election.regions.size
+    prove every entry in entries { entry.region < step.voters_in.size }
+    prove step.voters_in.sum() == all_in
+    prove step.voters_in[region] == here_in
+  } else {
+    prove here_in == 0
+    prove all_in == 0
+  }
+}
+
+proof fn regions_hold_every_counted_voter(entries: [Entry], totals: [Size]) {
+  require every region, total in totals { total == entries.sum(entry => entry.voters_in(region)) }
+  claim totals.sum() == entries.sum(entry => if entry.region < totals.size {
+    entry.voters_in(entry.region)
+  } else {
+    0
+  })
+
+  if totals.size > 0 {
+    regions_hold_every_counted_voter(entries, totals[..totals.size - 1])
+  }
 }
 
 test "one voter moves a region from one shade to the next" {

@@ -99,6 +99,53 @@ pub spec fn is_recount(election: Election, step: Step) -> Bool {
     )
 }
 
+// The step that the chart shows at any moment.
+pub spec fn step_at(steps: [Step], time: Moment) -> Step? {
+  claim match result {
+    some(step) => steps.has(step) and step.time <= time
+    none => every step in steps { step.time > time }
+  }
+
+  claim if result is some(step)
+      and every at in 1..steps.size { steps[at - 1].time < steps[at].time } {
+    every other in steps {
+      if other.time <= time { other.time <= step.time }
+    }
+  }
+
+  last = steps.last() else return none
+  if last.time <= time { last } else { step_at(steps[..steps.size - 1], time) }
+}
+
+pub spec fn entries_at(election: Election, time: Moment) -> [Entry] {
+  entries_after(election, election.reports.filter(report => report.time <= time))
+}
+
+pub proof fn every_moment_is_a_recount(election: Election, time: Moment) {
+  require replay(election) returns _
+
+  spec steps = replay(election).steps
+  spec entries = entries_at(election, time)
+  claim match step_at(steps, time) {
+    some(step) => adds_up(entries, step.tally.votes, step.tally.outstanding, step.voters_in)
+    none => every entry in entries { not entry.is_in() }
+  }
+
+  spec reports_in = step_at(steps, time)?.reports_in else 0
+  prove every at, report in election.reports { (at < reports_in) == (report.time <= time) }
+  filter_is_prefix(election.reports, reports_in, time)
+}
+
+proof fn filter_is_prefix(reports: [Report], size: Int, time: Moment) {
+  require 0 <= size <= reports.size
+  require every at, report in reports { (at < size) == (report.time <= time) }
+  claim reports.filter(report => report.time <= time) == reports[..size]
+
+  if reports.size > 0 {
+    filter_is_prefix(reports[..reports.size - 1], min(size, reports.size - 1), time)
+  }
+}
+
 // Whether the count only went forward, or else a correction came in at `time`.
 pub spec fn is_explained(reports: [Report], before: Tally, after: Tally, time: Moment) -> Bool {
   after.is_progress_from(before)
