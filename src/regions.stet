@@ -92,20 +92,14 @@ pub fn stretches_by_region(election: Election, steps: [Step]) -> List<List<Stret
   electorate = registered.sum()
   var by_region = List.filled(registered.size, List<Stretch>())
   for done, step in steps {
-    invariant by_region.size == registered.size
     invariant every region, stretches in by_region {
       follows(stretches, election, steps[..done], region)
     }
 
     whole = Coverage { voters_in: step.voters_in.sum(), registered: electorate }
     for region, edit stretches in by_region {
-      invariant by_region.size == registered.size
       invariant every other in 0..region {
         follows(by_region[other], election, steps[..done + 1], other)
-      }
-
-      invariant every other in region..by_region.size {
-        follows(by_region[other], election, steps[..done], other)
       }
 
       coverage = Coverage { voters_in: step.voters_in[region], registered: registered[region] }
@@ -137,12 +131,9 @@ pub proof fn shaded_exactly_while_underrepresented(election: Election, region: S
   timeline.every_moment_is_a_recount(election, time)
   if step_at(steps, time) is some(step) {
     regions_hold_every_counted_voter(entries, step.voters_in)
-    prove step.voters_in.size == election.regions.size
-    prove every entry in entries { entry.region < step.voters_in.size }
     prove step.voters_in.sum() == all_in
     prove step.voters_in[region] == here_in
   } else {
-    prove here_in == 0
     prove all_in == 0
   }
 }

@@ -132,7 +132,6 @@ pub proof fn every_moment_is_a_recount(election: Election, time: Moment) {
   }
 
   spec reports_in = step_at(steps, time)?.reports_in else 0
-  prove every at, report in election.reports { (at < reports_in) == (report.time <= time) }
   filter_is_prefix(election.reports, reports_in, time)
 }
 
