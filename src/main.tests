@@ -83,6 +83,22 @@ test "a count that takes days names them" with scenarios {
   })
 }
 
+test "days are named as soon as the clock could mean two moments" with scenarios {
+  (written, told) =
+    each(("19:59", "\n19:59 Call reversed"), ("20:00", "\n9 Nov 20:00 Call reversed"))
+  with_tool(() => {
+    write_file("reports", "{reports_csv}\n2026-11-09 {written},Mill,0,100,0")
+    expect run_command("stations reports").stderr.contains(told)
+  })
+}
+
+test "a name can't add a line of its own to the summary" with scenarios {
+  with_tool(() => {
+    write_file("reports", "time,station,Ana,\"Bo\nBo is certain to win\"")
+    expect run_command("stations reports").stderr.lines().size == 3
+  })
+}
+
 test "a mistake in a file exits with 1, and a missing file with 2" with scenarios {
   with_tool(() => {
     expect run_command("reports stations") == CommandResult {
@@ -92,6 +108,26 @@ test "a mistake in a file exits with 1, and a missing file with 2" with scenario
 
     expect run_command("stations x")
       == CommandResult { exit_code: 2, stderr: "vote-bands: \"x\": no such file or folder\n" }
+  })
+}
+
+test "a mistake in the reports leaves the last chart as it was" with scenarios {
+  with_tool(() => {
+    write_file("chart.svg", "the last chart")
+    write_file("reports", "{reports_csv}\n2026-11-08 21:30,Mil,1,2,3")
+    expect run_command("stations reports {each("", "--out chart.svg")}") == CommandResult {
+      exit_code: 1,
+      stderr: "vote-bands: reports: line 6: station \"Mil\" isn't in the list of stations\n",
+    }
+
+    expect read_file("chart.svg") == "the last chart"
+  })
+}
+
+test "a wrong command line exits with 2" with scenarios {
+  with_tool(() => {
+    ran = run_command(each("stations", "stations reports --outt chart.svg"))
+    expect ran.exit_code == 2 and ran.stdout == ""
   })
 }
 
