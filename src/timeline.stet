@@ -21,6 +21,13 @@ pub fn replay(election: Election) -> Timeline {
 
   claim every at in 1..result.steps.size { result.steps[at - 1].time < result.steps[at].time }
   claim result.count.entries == entries_after(election, election.reports)
+
+  // The headline comes from the steps and the figures beneath it from the count, so they must
+  // agree.
+  claim if result.steps.last() is some(last) {
+    last.tally.votes == result.count.votes and last.tally.outstanding == result.count.outstanding
+  }
+
   claim every at in 1..result.steps.size {
     is_explained(
       election.reports,
@@ -49,6 +56,10 @@ pub fn replay(election: Election) -> Timeline {
       is_explained(reports, last.tally, count.tally(), reports[at].time)
     }
 
+    invariant if at == reports.size and steps.last() is some(last) {
+      last.tally.votes == count.votes and last.tally.outstanding == count.outstanding
+    }
+
     prove if count.entries[report.station].is_in() { is_correction(reports, at) }
     count.record(report.station, report.ballots)
     if reports.get(at + 1) is some(next) and next.time == report.time { continue }
@@ -58,6 +69,11 @@ pub fn replay(election: Election) -> Timeline {
       tally: count.tally(),
       voters_in: count.voters_in,
     })
+
+    // Without these steps, the proof needs the long search.
+    prove every earlier in 0..=at { reports[earlier].time <= report.time }
+    prove every later in at + 1..reports.size { reports[later].time > report.time }
+    prove is_recount(election, steps[steps.size - 1])
   }
 
   Timeline { steps, count }
