@@ -24,8 +24,10 @@
 ## Other rules
 - Reports with the same time take effect together, so there's no call between them. If two are from
   one station, the lower row counts.
+- A time may have a fraction of a second. It counts to the millisecond, but isn't shown.
 - Names and headings match whatever their case, and the spaces around them.
 - A station may have no registered voters, but the whole election has to have some.
+- A band says "all in" once no voter is outstanding, even if a station with no voters still is.
 - An empty cell for a candidate is a mistake and not a zero. An empty `spoiled` cell is a zero.
 - No number, and no total of registered voters, may be above 2^56, so that sums stay exact.
 - Only the last eight changes of call get a flag. Earlier ones have a line and a tooltip.

@@ -37,18 +37,35 @@ It's 2 for a wrong command line or an unreadable file, and 3 if the chart can't 
 
 ## How sure it is
 **Proved,** for any stations and reports once they've been read:
-- At each report's time, the totals equal a fresh count of each station's latest report, in which a
-  station with more votes than voters is outstanding (src/count.stet, src/timeline.stet).
+- At every moment from the first report on, the totals equal a fresh count of each station's latest
+  report, in which a station with more votes than voters is outstanding (src/count.stet,
+  src/timeline.stet).
 - Nothing that the missing voters can do overturns a call, and they can overturn any outcome that
-  isn't called (src/tally.stet). The list of calls and withdrawals has exactly the times at which
-  that changes (src/timeline.stet).
-- In whole votes, a band holds every possible finish, and both its ends can be reached.
-- A report from an outstanding station never widens a band or withdraws a call.
-- Given its totals, a region is judged underrepresented exactly when it has a smaller part of the
-  counted stations' voters than of all voters (src/regions.stet).
+  isn't called (src/tally.stet). The list of calls and withdrawals starts with no call, and has
+  exactly the times at which that changes (src/timeline.stet).
+- In whole votes, a band holds every possible finish, and both its ends can be reached
+  (src/tally.stet).
+- From one report's time to the next, no band widens and no call is withdrawn or reversed, unless
+  the list of corrections has one at the later time (src/timeline.stet).
+- That list has exactly the reports from stations that had already reported, and the list of
+  impossible reports has exactly those with more votes than voters (src/election.stet).
+- At every moment, a region is given a shade exactly when it has a smaller part of the counted
+  stations' voters than of all voters. The darker shades begin under 80% and under half of its
+  share (src/regions.stet).
 
-**Only tested:** reading the files, turning those results into bands, flags, strips and words, and
-that nothing crashes. The tests include a model that tries every finish, and a count of 100,000
-stations, which takes under a second.
+The proofs start after the files are read, and stop at those totals, lists and shades. They say
+nothing about a run that crashes.
+
+**Only tested:** reading the files, that nothing is certain before the first report, turning the
+results into shapes, colors, percentages and words, and that nothing crashes.
+- A model that tries every finish (src/model.tests) writes the two files for small elections, with
+  corrections, spoiled ballots and rows out of order. The summary has to match it word for word.
+- The SVG for those files is read back by its own axes and legend (src/picture.tests). Just before
+  and after each minute, every band, share, strip and the "Result certain" bar has to agree with the
+  model, to 0.15 of a pixel. So do the headings, the figures, and the flags and marks.
+- A count of 100,000 stations, which takes under a second, has its call, bands and shares checked
+  (test/national.py).
+
+No test renders the SVG, so none would notice unreadable text, or a band that's painted over.
 
 **Checked at run time:** that the reports are in time order, and that no sum overflows.
