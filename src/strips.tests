@@ -38,22 +38,30 @@ test "a shortfall that still holds is shaded to the end of its own region's stri
   expect picture.cut_text(">South</text>").1 is some(rest) and rest.contains(">30.0% in<")
 }
 
-// The words that the legend has after the swatch of this color.
-fn look_up(picture: Picture, fill: Str) -> Text {
+// The words that the legend has after each color's swatch.
+fn legend_of(picture: Picture) -> Map<Text, Text> {
   first = picture.label("fair share or more")
-  [swatch] = picture.beside(first, "rect").filter(rect => rect.get("fill") == fill)
-    else panic("the legend has each shade once")
-  after = picture.texts().filter(label => label.y() == first.y() and label.x() > swatch.x())
-  after.min_by(label => label.x())?.text else panic("a swatch has a label")
+  labels = picture.texts().filter(label => label.y() == first.y())
+  var meanings = Map<Text, Text>()
+  for swatch in picture.beside(first, "rect").filter(rect => rect.get("fill") != svg.paper) {
+    expect not meanings.has(swatch.get("fill"))
+    after = labels.filter(label => label.x() > swatch.x())
+    meanings[swatch.get("fill")] =
+      after.min_by(label => label.x())?.text else panic("a swatch has a label")
+  }
+
+  meanings
 }
 
 test "at every minute, the legend says of each strip what's true of its region" (seed: u64) {
   night = Night(seed)
   picture = picture_of(night)
+  (meanings, probes) = (legend_of(picture), picture.probes(night))
   for region in night.regions() {
-    for probe in picture.probes(night) {
-      paint = picture.paint_at(picture.label(region), probe.x)
-      expect look_up(picture, paint.get("fill")) == night.representation(region, probe.minute)
+    name = picture.label(region)
+    for probe in probes {
+      fill = picture.paint_at(name, probe.x).get("fill")
+      expect meanings.get(fill) == night.representation(region, probe.minute)
     }
   }
 }
