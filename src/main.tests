@@ -175,3 +175,41 @@ test "damaged reports are refused or drawn, and never crash" (position: u16, new
   election = input.parse_reports(damaged.utf8_lossy(), register) catch _ { return }
   expect chart(election, replay(election)).ends_with("</svg>\n")
 }
+
+// To CSV, the first ditto mark opens a quote and the second closes it.
+test "ditto marks can't hide the correction that withdraws a call" with scenarios {
+  with_tool(() => {
+    write_file(
+      "reports",
+      """
+        time,station,Ana,Bo,note
+        2026-11-08 20:05,Mill,90,5,bad line
+        2026-11-08 20:10,Quay,1,5,"
+        2026-11-08 20:30,Mill,9,5,"
+        """,
+    )
+    expect run_command("stations reports") == CommandResult {
+      exit_code: 1,
+      stderr: "vote-bands: reports: line 3: a quote takes in what looks like another row\n",
+    }
+  })
+}
+
+test "ditto marks can't hide a station's voters" with scenarios {
+  with_tool(() => {
+    write_file(
+      "stations",
+      """
+        station,region,registered,note
+        Mill,North,100,new
+        Quay,South,50,"
+        Farm,South,500,"
+        """,
+    )
+    write_file("reports", "time,station,Ana,Bo\n2026-11-08 20:05,Mill,90,5")
+    expect run_command("stations reports") == CommandResult {
+      exit_code: 1,
+      stderr: "vote-bands: stations: line 3: a quote takes in what looks like another row\n",
+    }
+  })
+}
