@@ -73,3 +73,50 @@ test "a time needs a real date, and no time zone" {
   expect problem_in_report("{written},Mill,1,2")
     == "line 2: \"time\" should be a local time such as 2026-11-08 20:05, not \"{written}\""
 }
+
+table Note       | typed: Str                                  | is_stray: Bool {
+  plain          | "bad line"                                  | false
+  with_commas    | `"said 4, 5, 6, 7, 8"`                      | false
+  with_two_lines | "\"1 Mill Road, Old Town,\nNorth, by bus\"" | false
+  ditto          | `"`                                         | true
+  never_closed   | `"not sure`                                 | true
+  never_opened   | `he said"`                                  | true
+}
+
+// `column` is taken around to the start if it's past the end of the row.
+fn row_with(note: Str, column: u8, cells: Str) -> Text {
+  var row = cells.split(',').list()
+  row.insert(Int(column) % (row.size + 1), note)
+  row.join(",") + "\n"
+}
+
+test "a station is never lost in a note" (heading: Note, notes: List<Note>, column: u8) {
+  var file = row_with(heading.typed, column, "station,region,registered")
+  for at, note in notes {
+    file.add(row_with(note.typed, column, "Station {at},North,1"))
+  }
+
+  file.add(row_with("", column, "Last,North,1"))
+
+  register = parse_stations(file) catch _ {
+    expect heading.is_stray or notes.any(note => note.is_stray)
+    return
+  }
+
+  expect register.stations.size == notes.size + 1
+}
+
+test "a report is never lost in a note" (notes: List<Note>, column: u8) {
+  var file = row_with("note", column, "time,station,Ana,Bo")
+  for at, note in notes {
+    file.add(row_with(note.typed, column, "2026-11-08 20:00,Mill,{at},0"))
+  }
+
+  election = parse(file) catch _ {
+    expect notes.any(note => note.is_stray)
+    return
+  }
+
+  expect election.reports.map(report => Int(report.ballots.votes[0]))
+    == List.filled_by(notes.size, at => at)
+}
