@@ -29,6 +29,8 @@
 - A station may have no registered voters, but the whole election has to have some.
 - A band says "all in" once no voter is outstanding, even if a station with no voters still is.
 - An empty cell for a candidate is a mistake and not a zero. An empty `spoiled` cell is a zero.
+- A quoted cell may have line breaks. But the file is refused if they leave lines that each look
+  like a whole row, with enough cells and a number, since stray quotes may be hiding a row.
 - No number, and no total of registered voters, may be above 2^56, so that sums stay exact.
 - Only the last eight changes of call get a flag. Earlier ones have a line and a tooltip.
 - A worst finish is rounded down and a best finish up, to a tenth of a percent. So a winner by one

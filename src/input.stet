@@ -75,6 +75,8 @@ type Sheet { reader: csv.Reader, columns: Map<Text, Size> }
 
 fn Sheet.new(text: Str) -> Sheet {
   reader = csv.named_reader(text, ',') catch e { fail Invalid { message: "{e}" } }
+  refuse_hidden_rows(reader.names, reader.line, is_heading: true)
+
   var columns = Map<Text, Size>()
   for at, heading in reader.names {
     key = name_key(heading)
@@ -95,8 +97,26 @@ fn Sheet.next(edit self) -> Bool {
   loop {
     has_row = @reader.next() catch e { fail Invalid { message: "{e}" } }
     if not has_row { return false }
+    refuse_hidden_rows(@reader.row, @reader.line)
     if not @reader.row.all(cell => cell.is_blank()) { return true }
   }
+}
+
+// Two stray quotes, such as ditto marks, turn the rows between them into one cell of valid CSV.
+// Unlike a note with a line break, that leaves lines which each look like a row by themselves.
+fn refuse_hidden_rows(cells: [Text], line: Size, is_heading: Bool = false) {
+  text = cells.join(",")
+  (first, some(rest)) = text.cut('\n') else return
+  starts_whole = is_heading or looks_like_row(first, cells.size)
+  if starts_whole and rest.lines().any(later => looks_like_row(later, cells.size)) {
+    fail Invalid { message: "line {line}: a quote takes in what looks like another row" }
+  }
+}
+
+// In both files, a row has a cell for each column, and one of them is a number.
+fn looks_like_row(line: Str, columns: Int) -> Bool {
+  cells = line.split(',').list()
+  cells.size >= columns and cells.any(cell => unicode.trim(cell).parse_digits(10) is not none)
 }
 
 fn Sheet.invalid(self, problem: Str) -> Invalid {

@@ -120,3 +120,8 @@ test "a report is never lost in a note" (notes: List<Note>, column: u8) {
   expect election.reports.map(report => Int(report.ballots.votes[0]))
     == List.filled_by(notes.size, at => at)
 }
+
+test "an address on two lines isn't taken for two rows" {
+  file = "station,address,region,registered\nMill,{Note.with_two_lines.typed},North,100"
+  expect problem_in(file) == "no problem"
+}
