@@ -92,6 +92,18 @@ test "days are named as soon as the clock could mean two moments" with scenarios
   })
 }
 
+test "a call and its withdrawal never read as the same time" with scenarios {
+  (written, called, withdrawn) = each(
+    ("2026-11-08 20:05:00.9", "20:05", "20:05:00.900"),
+    ("2027-11-08 20:05", "8 Nov 2026 20:05", "8 Nov 2027 20:05"),
+  )
+  with_tool(() => {
+    write_file("reports", "time,station,Ana,Bo\n2026-11-08 20:05,Mill,90,5\n{written},Mill,9,5")
+    expect run_command("stations reports").stderr.lines()[..2]
+      == ["{called} Ana is certain to win", "{withdrawn} Call withdrawn by a correction"]
+  })
+}
+
 test "a name can't add a line of its own to the summary" with scenarios {
   with_tool(() => {
     write_file("reports", "time,station,Ana,\"Bo\nBo is certain to win\"")
