@@ -24,7 +24,8 @@
 ## Other rules
 - Reports with the same time take effect together, so there's no call between them. If two are from
   one station, the lower row counts.
-- A time may have a fraction of a second. It counts to the millisecond, but isn't shown.
+- A time may have a fraction of a second. It counts, and is shown, to the millisecond.
+- A time is shown with its day if the reports span 24 hours, and its year if they span 365 days.
 - Names and headings match whatever their case, and the spaces around them.
 - A station may have no registered voters, but the whole election has to have some.
 - A band says "all in" once no voter is outstanding, even if a station with no voters still is.

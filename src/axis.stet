@@ -46,9 +46,8 @@ pub fn Axis.labels(self, top: F64) -> Html {
   var labels: Html = ""
   for at, tick in @ticks {
     labels.add(label(@x(tick), top + 18.0, words.clock(tick)))
-    date = time.date(tick)
-    if at == 0 or date != time.date(@ticks[at - 1]) {
-      labels.add(label(@x(tick), top + 33.0, "{words.day(tick)} {date.year}"))
+    if at == 0 or time.date(tick) != time.date(@ticks[at - 1]) {
+      labels.add(label(@x(tick), top + 33.0, words.day_and_year(tick)))
     }
   }
 

@@ -22,23 +22,30 @@ pub fn range(band: Band) -> Text {
   if band.worst == band.best { "all in" } else { "can finish {worst(band)} to {best(band)}" }
 }
 
-pub fn day(moment: Moment) -> Text {
+fn day(moment: Moment) -> Text {
   date = time.date(moment)
   "{date.day} {time.month_names[date.month - 1].first_bytes(3)}"
 }
 
+pub fn day_and_year(moment: Moment) -> Text { "{day(moment)} {time.date(moment).year}" }
+
 pub fn clock(moment: Moment) -> Text {
   reading = time.time_of_day(moment)
   minute = "{reading.hour.zero_pad(2)}:{reading.minute.zero_pad(2)}"
-  if reading.second == 0 { minute } else { "{minute}:{reading.second.zero_pad(2)}" }
+  second = "{minute}:{reading.second.zero_pad(2)}"
+  if reading.ms != 0 { return "{second}.{reading.ms.zero_pad(3)}" }
+  if reading.second != 0 { second } else { minute }
 }
 
-// Names the day only if the count is so long that the clock alone could mean two moments.
+// Names the day, and then the year, only if the count is so long that less could mean two moments.
 pub fn when(election: Election, moment: Moment) -> Text {
-  is_long = election.reports.first() is some(first)
-    and election.reports.last() is some(last)
-    and last.time - first.time >= 24h
-  if is_long { "{day(moment)} {clock(moment)}" } else { clock(moment) }
+  span = match election.reports {
+    [first, .., last] => last.time - first.time
+    else => 0s
+  }
+
+  if span >= 24h * 365 { return "{day_and_year(moment)} {clock(moment)}" }
+  if span >= 24h { "{day(moment)} {clock(moment)}" } else { clock(moment) }
 }
 
 pub fn outcome(election: Election, certain: Outcome) -> Text {
