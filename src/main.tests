@@ -39,6 +39,23 @@ test "the summary tells the story of the night" with scenarios {
   })
 }
 
+test "a count isn't all in while a station with no voters stays outstanding" with scenarios {
+  with_tool(() => {
+    write_file("stations", "station,region,registered\nMill,North,100\nPost,North,0")
+    write_file(
+      "reports",
+      "time,station,Ana,Bo\n2026-11-08 20:00,Mill,60,20\n2026-11-08 20:10,Post,0,500",
+    )
+    ran = run_command("stations reports")
+    expect ran.stderr.lines()[2..] == [
+      "  Ana: 75.0%, no voters left",
+      "  Bo: 25.0%, no voters left",
+      "Post stays outstanding: more votes than its 0 voters",
+    ]
+    expect not ran.stdout.contains(">all in<")
+  })
+}
+
 fn expected_summary(night: Night) -> Text {
   var lines = night.turns().map(turn => "{model.clock(turn.minute)} {night.news(turn)}")
   lines.push(night.headline())
