@@ -59,7 +59,7 @@ test "the panels go by votes, and each gives its candidate's latest figures" (se
     ]
 
     if standing.missing == 0 {
-      expected.push("all in")
+      expected.push(night.closing_words())
     } else {
       expected.extend(["best {best.rounded_up()}", "worst {worst.rounded_down()}"])
     }

@@ -65,7 +65,8 @@ fn expected_summary(night: Night) -> Text {
     (worst, best) = standing.range(candidate)
     range = "can finish {worst.rounded_down()} to {best.rounded_up()}"
     share = standing.share(candidate).rounded()
-    lines.push("  {name}: {share}, {if standing.missing == 0 { "all in" } else { range }}")
+    prospects = if standing.missing == 0 { night.closing_words() } else { range }
+    lines.push("  {name}: {share}, {prospects}")
   }
 
   for station, place in night.stations {

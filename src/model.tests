@@ -88,6 +88,15 @@ pub fn Night.is_in(self, station: Int, minute: Int) -> Bool {
   @latest(station, minute) is some(row) and not @is_impossible(row)
 }
 
+// What a band says in place of its ends, once no voter is missing.
+pub fn Night.closing_words(self) -> Text {
+  for station in 0..@stations.size {
+    if not @is_in(station, last_minute) { return "no voters left" }
+  }
+
+  "all in"
+}
+
 pub data Share { part: Int, whole: Int }
 
 fn Share.is_below(self, other: Share) -> Bool { @part * other.whole < other.part * @whole }
@@ -243,6 +252,9 @@ test "the nights are eventful" {
     )
   )
   expect only_spoiled_ballots_are_too_many >= 5
+
+  closed = nights.filter(night => night.at(last_minute).missing == 0)
+  expect Set.of(closed.map(night => night.closing_words())).size == 2
 
   shades = nights.flat_map(night => night.regions().map(name => night.representation(name, 5)))
   expect Set.of(shades).size == 4
