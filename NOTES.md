@@ -28,7 +28,8 @@
 - A time is shown with its day if the reports span 24 hours, and its year if they span 365 days.
 - Names and headings match whatever their case, and the spaces around them.
 - A station may have no registered voters, but the whole election has to have some.
-- A band says "all in" once no voter is outstanding, even if a station with no voters still is.
+- A band says "all in" once every station is in, and "no voters left" while the only stations
+  outstanding have no voters.
 - An empty cell for a candidate is a mistake and not a zero. An empty `spoiled` cell is a zero.
 - A quoted cell may have line breaks. But the file is refused if they leave lines that each look
   like a whole row, with enough cells and a number, since stray quotes may be hiding a row.

@@ -32,7 +32,7 @@ pub fn draw(election: Election, timeline: Timeline, axis: Axis, top: F64) -> Htm
     shapes.add(panel.scale())
     shapes.add(panel.band(timeline.steps, axis))
     shapes.add(panel.share(timeline.steps, axis))
-    shapes.add(panel.band_ends(tally.band(candidate)))
+    shapes.add(panel.band_ends(tally.band(candidate), words.closing(timeline.count)))
 
     middle = panel.y(1, 2)
     shapes.add(
@@ -115,12 +115,12 @@ fn Panel.share(self, steps: [Step], axis: Axis) -> Html {
 }
 
 // Labels the band where it ends. The labels are pushed apart if it's narrow, and kept in the panel.
-fn Panel.band_ends(self, band: Band) -> Html {
+fn Panel.band_ends(self, band: Band, closing: Text?) -> Html {
   x = plot_right + 10.0
   (best_y, worst_y) = @edges(band)
   middle = ((best_y + worst_y) / 2.0).clamp(@top + 8.0, @top + panel_height - 8.0)
-  if band.worst == band.best {
-    return svg.text(x, middle + 4.0, "all in", :label, color(@candidate))
+  if closing is some(label) {
+    return svg.text(x, middle + 4.0, label, :label, color(@candidate))
   }
 
   Html.join([

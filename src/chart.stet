@@ -52,11 +52,9 @@ const how_to_read =
     + "It takes more than 50% to win without a runoff."
 
 fn progress(timeline: Timeline) -> Text {
-  entries = timeline.count.entries
-  stations_in =
-    entries.count(entry => entry.ballots is some(ballots) and not ballots.exceed(entry.registered))
-  tally = timeline.count.tally()
-  "{stations_in.with_commas()} of {entries.size.with_noun("station")} in · "
+  count = timeline.count
+  tally = count.tally()
+  "{count.stations_in().with_commas()} of {count.entries.size.with_noun("station")} in · "
     + "{tally.counted().with_noun("vote")} counted · "
     + "{tally.outstanding.with_noun("voter")} outstanding"
 }

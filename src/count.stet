@@ -64,6 +64,12 @@ pub fn Count.new(election: Election) -> Count {
 
 pub fn Count.tally(self) -> Tally { Tally { votes: @votes, outstanding: @outstanding } }
 
+pub fn Count.stations_in(self) -> Int {
+  claim result == @entries.count(entry => entry.is_in())
+
+  @entries.count(entry => entry.ballots is some(ballots) and not ballots.exceed(entry.registered))
+}
+
 // Replaces whatever the station reported before, even if the new ballots exceed its voters.
 pub fn Count.record(edit self, station: Size, ballots: Ballots) {
   require station < @entries.size, ballots.votes.size == @votes.size

@@ -12,7 +12,8 @@ pub fn summary(election: Election, timeline: Timeline) -> Text {
 
   tally = timeline.count.tally()
   for candidate, name in election.candidates {
-    lines.push("  {name}: {words.share(tally, candidate)}, {words.range(tally.band(candidate))}")
+    prospects = words.closing(timeline.count) else words.range(tally.band(candidate))
+    lines.push("  {name}: {words.share(tally, candidate)}, {prospects}")
   }
 
   for station, entry in timeline.count.entries {

@@ -1,5 +1,6 @@
 // How results, shares and times are put into words, in the chart and in the summary alike.
 import time
+import ./count { Count }
 import ./election { Election }
 import ./tally { Band, Outcome, Tally }
 import ./timeline { Change }
@@ -18,8 +19,13 @@ pub fn share(tally: Tally, candidate: Size) -> Text {
 pub fn worst(band: Band) -> Text { percent(band.worst, band.total, :floor) }
 pub fn best(band: Band) -> Text { percent(band.best, band.total, :ceiling) }
 
-pub fn range(band: Band) -> Text {
-  if band.worst == band.best { "all in" } else { "can finish {worst(band)} to {best(band)}" }
+pub fn range(band: Band) -> Text { "can finish {worst(band)} to {best(band)}" }
+
+// What's said in place of a band's ends once it has closed. That needn't take every station, since
+// one may have no voters.
+pub fn closing(count: Count) -> Text? {
+  if count.outstanding > 0 { return none }
+  if count.stations_in() == count.entries.size { "all in" } else { "no voters left" }
 }
 
 fn day(moment: Moment) -> Text {
