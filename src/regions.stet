@@ -72,8 +72,14 @@ spec fn due_at(election: Election, steps: [Step], region: Int, time: Moment) -> 
   shade(here_in, voters_of(election, region), step.voters_in.sum(), all_voters(election))
 }
 
+// `shown_at` has an answer for stretches in any order, but a strip draws each one up to the next.
+spec fn in_time_order(stretches: [Stretch]) -> Bool {
+  every at in 1..stretches.size { stretches[at - 1].since < stretches[at].since }
+}
+
 spec fn follows(stretches: [Stretch], election: Election, steps: [Step], region: Int) -> Bool {
   (if stretches.last() is some(last) { steps.last() is some(step) and last.since <= step.time })
+    and in_time_order(stretches)
     and every time: Moment {
       shown_at(stretches, time) == due_at(election, steps, region, time)
     }
@@ -82,6 +88,7 @@ spec fn follows(stretches: [Stretch], election: Election, steps: [Step], region:
 pub fn stretches_by_region(election: Election, steps: [Step]) -> List<List<Stretch>> {
   require every at in 1..steps.size { steps[at - 1].time < steps[at].time }
   claim result.size == election.regions.size
+  claim every stretches in result { in_time_order(stretches) }
   claim every region, stretches in result {
     every time: Moment {
       shown_at(stretches, time) == due_at(election, steps, region, time)
