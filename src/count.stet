@@ -62,6 +62,15 @@ pub fn Count.new(election: Election) -> Count {
   }
 }
 
+// `Timeline.changes` starts with no call, which rests on this. An election with no voters is
+// refused.
+pub proof fn nothing_is_certain_before_a_report(election: Election) {
+  require any station in election.stations { station.registered > 0 }
+  require Count(election) returns _
+
+  claim Count(election).tally().certain_outcome() is none
+}
+
 pub fn Count.tally(self) -> Tally { Tally { votes: @votes, outstanding: @outstanding } }
 
 pub fn Count.stations_in(self) -> Int {
