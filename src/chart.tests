@@ -1,5 +1,5 @@
 import ./model { Night, last_minute }
-import ./picture { picture_of }
+import ./picture { Patch, Spot, picture_of }
 import ./samples { Phoned, election_with, report, tiny_election }
 import ./timeline { replay }
 
@@ -131,5 +131,42 @@ test "both time axes give the date at their start, and again at midnight" {
 
   for (date, minute) in [("8 Nov 2026", 1), ("9 Nov 2026", 4)] {
     expect picture.labels(date).map(label => picture.x_of(minute) == label.x()) == [true, true]
+  }
+}
+
+// How light a color such as #1667b1 looks, from 0 to 1. This is close to WCAG's measure.
+fn luminance(color: Str) -> F64 {
+  var total = 0.0
+  for at, weight in [0.2126, 0.7152, 0.0722] {
+    level = color[1 + 2 * at..3 + 2 * at].parse_digits(16) else panic("a color is #rrggbb")
+    total += weight * (F64(level) / 255.0).pow(2.2)
+  }
+
+  total
+}
+
+fn contrast(color: Str, other: Str) -> F64 {
+  (first, second) = (luminance(color) + 0.05, luminance(other) + 0.05)
+  max(first / second, second / first)
+}
+
+test "no label or panel is painted over, and every label stands out" (seed: u64) {
+  picture = picture_of(Night(seed))
+  frames = picture.frames()
+  var labels = List<Spot>(), patches = List<Patch>()
+  for shape in picture.shapes {
+    if shape.tag == "text" {
+      spot = Spot { x: shape.x(), y: shape.y() - 4.0 }
+      beneath = patches.last_where(patch => patch.covers(spot)) else panic("it's off the paper")
+      expect contrast(shape.get("fill"), beneath.color) >= 3.0
+      labels.push(spot)
+    } else if shape.tag == "rect" {
+      patch = shape.patch()
+      expect not labels.any(spot => patch.covers(spot))
+
+      is_paper = patches.is_empty()
+      expect is_paper or frames.all(frame => patch.bottom <= frame.top or frame.bottom <= patch.top)
+      patches.push(patch)
+    }
   }
 }

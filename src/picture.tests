@@ -70,6 +70,19 @@ pub fn Shape.corners(self) -> List<Spot> {
   })
 }
 
+// What a rectangle paints.
+pub data Patch { left: F64, top: F64, right: F64, bottom: F64, color: Text }
+
+pub fn Shape.patch(self) -> Patch {
+  (left, top) = (@x(), @y())
+  (right, bottom) = (left + @number("width"), top + @number("height"))
+  Patch { left, top, right, bottom, color: @get("fill") }
+}
+
+pub fn Patch.covers(self, spot: Spot) -> Bool {
+  @left < spot.x < @right and @top < spot.y < @bottom
+}
+
 // The heights at which a line or an outline passes `x`.
 pub fn Shape.heights_at(self, x: F64) -> List<F64> {
   corners = @corners()
