@@ -97,3 +97,4 @@ expect percent(0, 0) == "–"
 expect range(Band { worst: 6, best: 7, total: 9 }) == "can finish 66.6% to 77.8%"
 expect range(Band { worst: 0, best: 500_001, total: 1_000_000 }) == "can finish 0.0% to 50.1%"
 expect clock(Moment.epoch() + 61s) == "00:01:01"
+expect clock(Moment.epoch() + 5ms) == "00:00:00.005"
