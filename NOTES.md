@@ -7,6 +7,24 @@
 - **What if a correction has more votes than voters?** It still replaces the earlier report, so the
   station goes back to outstanding. Keeping the old figures would rest a call on numbers that the
   volunteer has taken back.
+- **Should a station's rows have to be in time order?** Today the time decides which is the latest.
+  So a correction at 00:10 that still has yesterday's date loses to the 23:50 report, and the call
+  stands. Refusing such a file would catch that, but would also refuse logs that were joined
+  together. And in a file that's newest first, a correction within the same minute loses too.
+- **Should the candidates be named somewhere?** Today any unknown column is one. A column headed
+  `spoilt`, `blank` or `total` gets a panel, and can turn a win into "A runoff is certain". A list
+  of candidates would let us refuse it.
+- **Can a station have votes from people who aren't registered there,** such as postal votes? Today
+  its registered voters are its limit. One listed with 0 that reports 500 votes stays outstanding
+  but holds up no call. If that can happen, list the most votes that it could have.
+- **Should the spaces inside a name count?** Today they do, so "Old Town" typed once with two spaces
+  is a second region, with a strip that has the same label.
+- **How many regions must it handle?** Memory grows with the regions times the distinct report
+  times. 100,000 stations take 43 MB in 30 regions and 835 MB in 3,000, and 20,000 stations that
+  are each a region take 2.4 GB. Finding the shades during the replay would avoid that.
+- **Do long names have to fit?** Widths are estimated, so a long name with many wide letters can run
+  some 25 pixels into the plot. A flag is cut at about 150 characters, even if that loses "is
+  certain to win". The tooltips have the whole text. Exact widths need an embedded typeface.
 
 ## Rules that must always hold
 1. A win or a runoff is never called while the voters at the missing stations could overturn it,

@@ -28,7 +28,7 @@ The reports file has a row for each phone call, in any order. `spoiled` and `not
 
 Here Ana is certain to win at 20:05, and the correction withdraws that at 20:30.
 
-- A station's later report replaces its earlier one.
+- A station's later report replaces its earlier one. If two have the same time, the lower row counts.
 - A station stays outstanding while its votes and spoiled ballots add up to more than its voters.
 - Times have a date, optional seconds and no time zone. If the clocks change, keep to the old time.
 
@@ -40,6 +40,7 @@ It's 2 for a wrong command line or an unreadable file, and 3 if the chart can't 
 - At every moment from the first report on, the totals equal a fresh count of each station's latest
   report, in which a station with more votes than voters is outstanding (src/count.stet,
   src/timeline.stet).
+- Before the first report nothing is certain, as long as the election has a voter (src/count.stet).
 - Nothing that the missing voters can do overturns a call, and they can overturn any outcome that
   isn't called (src/tally.stet). The list of calls and withdrawals starts with no call, and has
   exactly the times at which that changes (src/timeline.stet).
@@ -56,8 +57,9 @@ It's 2 for a wrong command line or an unreadable file, and 3 if the chart can't 
 The proofs start after the files are read, and stop at those totals, lists and shades. They say
 nothing about a run that crashes.
 
-**Only tested:** reading the files, that nothing is certain before the first report, turning the
-results into shapes, colors, percentages and words, and that nothing crashes.
+**Only tested:** reading the files, turning the results into shapes, colors, percentages and words,
+and that nothing crashes.
+- With stray quotes in the notes, every row is read or the file is refused (src/input.tests).
 - A model that tries every finish (src/model.tests) writes the two files for small elections, with
   corrections, spoiled ballots and rows out of order. The summary has to match it word for word.
 - The SVG for those files is read back by its own axes and legend (src/picture.tests). Just before
@@ -66,6 +68,7 @@ results into shapes, colors, percentages and words, and that nothing crashes.
 - A count of 100,000 stations, which takes under a second, has its call, bands and shares checked
   (test/national.py).
 
-No test renders the SVG, so none would notice unreadable text, or a band that's painted over.
+No test renders the SVG. One checks that no rectangle covers a panel or the spot where a label is
+placed, and that labels stand out from their background. None would notice text that's too wide.
 
 **Checked at run time:** that the reports are in time order, and that no sum overflows.
