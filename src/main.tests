@@ -243,3 +243,57 @@ test "ditto marks can't hide a station's voters" with scenarios {
     }
   })
 }
+
+const mill_and_quay = "station,region,registered\nMill,North,100\nQuay,South,50\n"
+
+// Runs the command over an earlier chart, which a refusal has to leave alone.
+fn redraw(reports: Str, stations: Str = mill_and_quay) -> CommandResult {
+  write_file("stations", stations)
+  write_file("reports", reports)
+  write_file("chart.svg", "the last chart")
+  ran = run_command("stations reports --out chart.svg")
+  expect ran.stdout == ""
+  expect (read_file("chart.svg") == "the last chart") == (ran.exit_code != 0)
+  ran
+}
+
+test "a misdated correction is refused, and not ignored" with scenarios {
+  (reported, corrected) = each(("23:50", "00:10"), ("20:05", "08:30"))
+  with_tool(() => {
+    ran = redraw("""
+      time,station,Ana,Bo
+      2026-11-08 {reported},Mill,85,10
+      2026-11-08 {corrected},Mill,58,10
+      """)
+    expect ran == CommandResult {
+      exit_code: 1,
+      stderr: "vote-bands: reports: line 3: station \"Mill\" has a time more than six hours before "
+        + "the one on line 2. Check the times, and if they're right, put the rows in time order\n",
+    }
+  })
+}
+
+test "a time is checked against every row above it for its station" with scenarios {
+  with_tool(() => {
+    ran = redraw("""
+      time,station,Ana,Bo
+      2026-11-08 23:00,Mill,85,10
+      2026-11-08 19:00,Mill,84,10
+      2026-11-08 21:00,Quay,10,30
+      2026-11-08 16:59,mill,58,10
+      """)
+    expect ran.exit_code == 1
+    expect ran.stderr.contains("line 5: station \"Mill\"") and ran.stderr.contains("on line 2.")
+  })
+}
+
+test "a station's rows may be six hours out of order, and different stations' more" with scenarios {
+  (top_row, told) = each(
+    ("2026-11-09 02:05,Mill,58,10", "02:05 Call withdrawn by a correction"),
+    ("2026-11-09 09:00,Quay,10,30", "Ana: 70.4%, all in"),
+  )
+  with_tool(() => {
+    ran = redraw("time,station,Ana,Bo\n{top_row}\n2026-11-08 20:05,Mill,85,10\n")
+    expect ran.exit_code == 0 and ran.stderr.contains(told)
+  })
+}
