@@ -125,3 +125,50 @@ test "an address on two lines isn't taken for two rows" {
   file = "station,address,region,registered\nMill,{Note.with_two_lines.typed},North,100"
   expect problem_in(file) == "no problem"
 }
+
+// The times are three hours apart, give or take a millisecond, so that many land on the limit.
+type Watch = Int where 0 <= it <= 8
+data Call { is_quay: Bool, watch: Watch, is_just_after: Bool, has_long_note: Bool }
+
+fn Call.station(self) -> Str {
+  if @is_quay { "Quay" } else { "Mill" }
+}
+
+fn Call.ms(self) -> Int {
+  @watch * 3 * 3_600_000 + if @is_just_after { 1 } else { 0 }
+}
+
+fn Call.row(self, votes: Int) -> Text {
+  written = time.format(Moment.from_ms(@ms())).trim_suffix("Z")
+  note = if @has_long_note { Note.with_two_lines } else { Note.plain }
+  "{written},{@station()},{votes},0,{note.typed}\n"
+}
+
+test "a row never loses to one above it that's dated over six hours later" (calls: List<Call>) {
+  var file = "time,station,Ana,Bo,note\n"
+  var lines = List<Int>()
+  for at, call in calls {
+    lines.push(file.count("\n") + 1)
+    file.add(call.row(at))
+
+    // A refusal may name any row above that this one would lose to.
+    var refusals = List<Text>()
+    for above, other in calls[..at] {
+      if other.is_quay == call.is_quay and other.ms() - call.ms() > 6 * 3_600_000 {
+        refusals.push(
+          "line {lines[at]}: station \"{call.station()}\" has a time more than six hours before "
+            + "the one on line {lines[above]}. "
+            + "Check the times, and if they're right, put the rows in time order"
+        )
+      }
+    }
+
+    if refusals.is_empty() {
+      expect parse(file).reports.size == at + 1
+    } else {
+      rows_below = calls[at + 1..].map(below => below.row(0)).join("")
+      expect refusals.has(problem_in(stations, file + rows_below))
+      return
+    }
+  }
+}
