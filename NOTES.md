@@ -7,10 +7,6 @@
 - **What if a correction has more votes than voters?** It still replaces the earlier report, so the
   station goes back to outstanding. Keeping the old figures would rest a call on numbers that the
   volunteer has taken back.
-- **Should a station's rows have to be in time order?** Today the time decides which is the latest.
-  So a correction at 00:10 that still has yesterday's date loses to the 23:50 report, and the call
-  stands. Refusing such a file would catch that, but would also refuse logs that were joined
-  together. And in a file that's newest first, a correction within the same minute loses too.
 - **Should the candidates be named somewhere?** Today any unknown column is one. A column headed
   `spoilt`, `blank` or `total` gets a panel, and can turn a win into "A runoff is certain". A list
   of candidates would let us refuse it.
@@ -38,10 +34,13 @@
 6. Only a correction can widen a band or withdraw a call.
 7. A region is shown as underrepresented exactly when it has a smaller part of the counted
    stations' voters than of all the voters.
+8. A row is never passed over in favor of one above it that's dated more than six hours later.
 
 ## Other rules
 - Reports with the same time take effect together, so there's no call between them. If two are from
   one station, the lower row counts.
+- The refusal for a misdated row names the first such row, and the latest-dated one above it for its
+  station. It comes after any other mistake in the file.
 - A time may have a fraction of a second. It counts, and is shown, to the millisecond.
 - A time is shown with its day if the reports span 24 hours, and its year if they span 365 days.
 - Names and headings match whatever their case, and the spaces around them.

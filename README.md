@@ -19,7 +19,7 @@ Both are CSV in UTF-8. The stations file lists every station, even those that ha
     Mill,North,100
     Quay,South,50
 
-The reports file has a row for each phone call, in any order. `spoiled` and `note` are optional, and
+The reports file has a row for each phone call. `spoiled` and `note` are optional, and
 **every other column is a candidate**:
 
     time,station,Ana,Bo,Cy,spoiled,note
@@ -29,14 +29,22 @@ The reports file has a row for each phone call, in any order. `spoiled` and `not
 Here Ana is certain to win at 20:05, and the correction withdraws that at 20:30.
 
 - A station's later report replaces its earlier one. If two have the same time, the lower row counts.
+- Rows may come in any order, so logs can be joined. But the file is refused if a row's time is more
+  than six hours before that of a row above it for the same station, since it may be misdated.
 - A station stays outstanding while its votes and spoiled ballots add up to more than its voters.
 - Times have a date, optional seconds and no time zone. If the clocks change, keep to the old time.
 
 The exit code is 1 for a mistake in a file, such as an unknown station, and then nothing is drawn.
 It's 2 for a wrong command line or an unreadable file, and 3 if the chart can't be saved.
 
+## Slips that aren't caught
+- A time that's wrong by a few hours, or wrong on a station's only row, isn't noticed.
+- In a file that's newest first, a correction with the same time as its report loses.
+
 ## How sure it is
 **Proved,** for any stations and reports once they've been read:
+- The search for a misdated row finds one exactly when a row is more than six hours before one above
+  it for the same station (src/input.stet). That the file is then refused is only tested.
 - At every moment from the first report on, the totals equal a fresh count of each station's latest
   report, in which a station with more votes than voters is outstanding (src/count.stet,
   src/timeline.stet).
@@ -60,6 +68,8 @@ nothing about a run that crashes.
 **Only tested:** reading the files, turning the results into shapes, colors, percentages and words,
 and that nothing crashes.
 - With stray quotes in the notes, every row is read or the file is refused (src/input.tests).
+- With times drawn over a whole day, a file is refused just when a row is misdated, and the message
+  has the right station and lines (src/input.tests).
 - A model that tries every finish (src/model.tests) writes the two files for small elections, with
   corrections, spoiled ballots and rows out of order. The summary has to match it word for word.
 - The SVG for those files is read back by its own axes and legend (src/picture.tests). Just before

@@ -51,7 +51,7 @@ pub fn parse_reports(text: Str, take register: Register) -> Election {
     fail Invalid { message: "there have to be columns for at least two candidates" }
   }
 
-  var reports = List<Report>()
+  var reports = List<Report>(), lines = List<Size>()
   while sheet.next() {
     name = sheet.name(station_column)
     station = register.positions.get(name_key(name))
@@ -62,12 +62,52 @@ pub fn parse_reports(text: Str, take register: Register) -> Election {
     }
 
     reports.push(Report { time: sheet.moment(time_column), station, ballots })
+    lines.push(sheet.reader.line)
+  }
+
+  if find_misdated(reports) is some((row, above)) {
+    name = register.stations[reports[row].station].name
+    fail Invalid {
+      message: "line {lines[row]}: station \"{name}\" has a time more than six hours before the one "
+        + "on line {lines[above]}. Check the times, and if they're right, put the rows in time order",
+    }
   }
 
   // The sort is stable, so of two reports with one time, the lower row is the later.
   reports.sort_by(report => report.time)
   candidates: List<Text> = candidate_columns.map(column => copy sheet.heading(column))
   Election { candidates, regions: register.regions, stations: register.stations, reports }
+}
+
+spec fn is_misdated(rows: [Report], row: Int, above: Int) -> Bool {
+  0 <= above < row < rows.size
+    and rows[above].station == rows[row].station
+    and rows[above].time - rows[row].time > 6h
+}
+
+// A correction with the wrong date would lose to the report that it corrects. Given the rows in the
+// file's order, this returns the positions of such a row and of one above that it would lose to.
+fn find_misdated(rows: [Report]) -> (Size, Size)? {
+  claim match result {
+    some((row, above)) => is_misdated(rows, row, above)
+    none => every row in 0..rows.size {
+      every above in 0..row { not is_misdated(rows, row, above) }
+    }
+  }
+
+  var latest_by_station = Map<Size, Size>()
+  for row, report in rows {
+    invariant every station, at in latest_by_station { at < row and rows[at].station == station }
+    invariant every above in 0..row {
+      latest_by_station.get(rows[above].station) is some(at) and rows[above].time <= rows[at].time
+    }
+
+    latest = latest_by_station.get(report.station) else row
+    if rows[latest].time - report.time > 6h { return (row, latest) }
+    if report.time >= rows[latest].time { latest_by_station[report.station] = row }
+  }
+
+  none
 }
 
 // A CSV file that's read a row at a time. `columns` finds a column by the key of its heading.

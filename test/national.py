@@ -29,11 +29,29 @@ with open("stations.csv", "w") as file:
     print("station,region,registered", file=file)
     for station, voters in enumerate(registered):
         print(station, f"Region {station % REGIONS}", voters, sep=",", file=file)
-with open("reports.csv", "w") as file:
-    print("time", "station", *SUPPORT, sep=",", file=file)
-    for second, reports in by_second.items():
-        for station, votes in reports:
+
+
+def run_on(rows):
+    with open("reports.csv", "w") as file:
+        print("time", "station", *SUPPORT, sep=",", file=file)
+        for second, station, votes in rows:
             print(time_at(second), station, *votes, sep=",", file=file)
+    return subprocess.run([os.environ["PROGRAM"], "stations.csv", "reports.csv"], capture_output=True)
+
+
+# The rows are in no order. A station has at most two, and the file is refused until those that
+# are more than six hours out of order have been swapped.
+rows = [(second, *report) for second, reports in by_second.items() for report in reports]
+refused = run_on(rows)
+first_rows, swapped = {}, []
+for at, (second, station, _) in enumerate(rows):
+    above = first_rows.setdefault(station, at)
+    if rows[above][0] - second > 6 * 3600:
+        rows[above], rows[at] = rows[at], rows[above]
+        swapped.append((at + 2, station, above + 2))
+refusal = 'line {}: station "{}" has a time more than six hours before the one on line {}.'
+assert refused.returncode == 1 and refused.stdout == b"", refused.returncode
+assert refusal.format(*swapped[0]) in refused.stderr.decode(), refused.stderr
 
 # Ana's lead over everyone else together, if each missing voter is against her.
 leads = [-voters for voters in registered]
@@ -46,8 +64,9 @@ for second in sorted(by_second):
         lead += leads[station]
     since = (since or time_at(second)) if lead > 0 else None
 
-command = [os.environ["PROGRAM"], "stations.csv", "reports.csv"]
-picture = subprocess.run(command, check=True, capture_output=True).stdout
+ran = run_on(rows)
+assert ran.returncode == 0, ran.stderr
+picture = ran.stdout
 chart = ElementTree.fromstring(picture)
 headline = chart.find("{*}text").text
 assert headline == "Ana is certain to win, since " + f"{since:%H:%M:%S}".removesuffix(":00"), headline
