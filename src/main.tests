@@ -297,3 +297,31 @@ test "a station's rows may be six hours out of order, and different stations' mo
     expect ran.exit_code == 0 and ran.stderr.contains(told)
   })
 }
+
+test "a column of totals or spoilt ballots is refused, and not a candidate" with scenarios {
+  (heading, mill, quay) =
+    each(("total", "40,5,45", "20,3,23"), ("Spoilt  Ballots", "45,40,8", "22,20,4"))
+  with_tool(() => {
+    ran = redraw("""
+      time,station,Ana,Bo,{heading}
+      2026-11-08 20:05,Mill,{mill}
+      2026-11-08 20:30,Quay,{quay}
+      """)
+    expect ran == CommandResult {
+      exit_code: 1,
+      stderr: "vote-bands: reports: column \"{heading}\" isn't a candidate. Ballots for nobody "
+        + "belong under \"spoiled\", and other figures have to be left out\n",
+    }
+  })
+}
+
+test "Anna Blank is a candidate" with scenarios {
+  with_tool(() => {
+    ran = redraw("""
+      time,station,Anna Blank,Bo,spoiled
+      2026-11-08 20:05,Mill,45,40,8
+      2026-11-08 20:30,Quay,22,20,4
+      """)
+    expect ran.exit_code == 0 and ran.stderr.contains("Anna Blank is certain to win, since 20:30")
+  })
+}
