@@ -172,3 +172,32 @@ test "a row never loses to one above it that's dated over six hours later" (call
     }
   }
 }
+
+const figures: List<Text> = [
+  "total", "valid", "invalid", "blank", "spoilt", "rejected", "turnout", "registered",
+]
+
+test "no heading of a figure is a candidate, however it's typed" {
+  listed = figures + (figures + ["spoiled"]).flat_map(word => ["{word} votes", "{word} ballots"])
+  gap = each(" ", "   ", "", "\t", "\n", "\u{a0}")
+  column = each(u8(0), 3, 4)
+  for heading in listed {
+    spaced = heading.replace(" ", gap)
+    for typed in [spaced, spaced.upper_ascii(), spaced[..1].upper_ascii() + spaced[1..]] {
+      expect problem_in(stations, row_with("\" {typed} \"", column, "time,station,Ana,Bo"))
+        == "column \"{typed}\" isn't a candidate. Ballots for nobody belong under \"spoiled\", "
+          + "and other figures have to be left out"
+    }
+  }
+}
+
+test "any other heading is a candidate, even if it has one of those words" {
+  word = each(figures + ["spoiled"])
+  name = each("Anna {word}", "{word} Jr", "{word}s", "votes {word}", "{word} votes ballots")
+  expect parse("time,station,{name},Votes,Ballots").candidates == [name, "Votes", "Ballots"]
+}
+
+test "the stations file may have a column for any figure" {
+  expect problem_in("station,region,registered,Total,valid votes\nMill,North,100,45,40")
+    == "no problem"
+}
