@@ -7,9 +7,6 @@
 - **What if a correction has more votes than voters?** It still replaces the earlier report, so the
   station goes back to outstanding. Keeping the old figures would rest a call on numbers that the
   volunteer has taken back.
-- **Should the candidates be named somewhere?** Today any unknown column is one. A column headed
-  `spoilt`, `blank` or `total` gets a panel, and can turn a win into "A runoff is certain". A list
-  of candidates would let us refuse it.
 - **Can a station have votes from people who aren't registered there,** such as postal votes? Today
   its registered voters are its limit. One listed with 0 that reports 500 votes stays outstanding
   but holds up no call. If that can happen, list the most votes that it could have.
@@ -35,6 +32,7 @@
 7. A region is shown as underrepresented exactly when it has a smaller part of the counted
    stations' voters than of all the voters.
 8. A row is never passed over in favor of one above it that's dated more than six hours later.
+9. No heading in README.md's list of figures, such as `total`, is ever counted as a candidate.
 
 ## Other rules
 - Reports with the same time take effect together, so there's no call between them. If two are from
@@ -44,6 +42,7 @@
 - A time may have a fraction of a second. It counts, and is shown, to the millisecond.
 - A time is shown with its day if the reports span 24 hours, and its year if they span 365 days.
 - Names and headings match whatever their case, and the spaces around them.
+- A figure's heading is refused with any spacing or none, as in `TotalVotes` or `Turn out`.
 - A station may have no registered voters, but the whole election has to have some.
 - A band says "all in" once every station is in, and "no voters left" while the only stations
   outstanding have no voters.

@@ -31,6 +31,10 @@ Here Ana is certain to win at 20:05, and the correction withdraws that at 20:30.
 - A station's later report replaces its earlier one. If two have the same time, the lower row counts.
 - Rows may come in any order, so logs can be joined. But the file is refused if a row's time is more
   than six hours before that of a row above it for the same station, since it may be misdated.
+- A column for some other figure is refused: `total`, `valid`, `invalid`, `blank`, `spoilt`,
+  `rejected`, `turnout` or `registered`, alone or followed by `votes` or `ballots`, and also
+  `spoiled votes` and `spoiled ballots`. Put ballots for nobody under `spoiled`, and leave the rest
+  out.
 - A station stays outstanding while its votes and spoiled ballots add up to more than its voters.
 - Times have a date, optional seconds and no time zone. If the clocks change, keep to the old time.
 
@@ -40,6 +44,7 @@ It's 2 for a wrong command line or an unreadable file, and 3 if the chart can't 
 ## Slips that aren't caught
 - A time that's wrong by a few hours, or wrong on a station's only row, isn't noticed.
 - In a file that's newest first, a correction with the same time as its report loses.
+- A heading outside the list above, such as `sum`, is taken for a candidate.
 
 ## How sure it is
 **Proved,** for any stations and reports once they've been read:
@@ -70,6 +75,7 @@ and that nothing crashes.
 - With stray quotes in the notes, every row is read or the file is refused (src/input.tests).
 - With times drawn over a whole day, a file is refused just when a row is misdated, and the message
   has the right station and lines (src/input.tests).
+- Every heading in the list of figures is refused, in several cases and spacings (src/input.tests).
 - A model that tries every finish (src/model.tests) writes the two files for small elections, with
   corrections, spoiled ballots and rows out of order. The summary has to match it word for word.
 - The SVG for those files is read back by its own axes and legend (src/picture.tests). Just before

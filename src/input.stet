@@ -10,8 +10,12 @@ pub data Invalid { message: Text }
 // What the stations file holds. `positions` finds a station by the key of its name.
 pub type Register { regions: List<Text>, stations: List<Station>, positions: Map<Text, Size> }
 
-// Every other column of the reports file is a candidate.
+// Every other column of the reports file is a candidate, or is refused as a figure.
 const report_columns: List<Text> = ["time", "station", "spoiled", "note"]
+
+const figure_words: List<Text> = [
+  "total", "valid", "invalid", "blank", "spoilt", "spoiled", "rejected", "turnout", "registered",
+]
 
 pub fn parse_stations(text: Str) -> Register {
   var sheet = Sheet(text)
@@ -47,7 +51,15 @@ pub fn parse_reports(text: Str, take register: Register) -> Election {
   spoiled_column = sheet.columns.get("spoiled")
   candidate_columns =
     sheet.columns.filter_map((key, at) => if report_columns.has(key) { none } else { at })
-  if candidate_columns.size < 2 {
+  candidates: List<Text> = candidate_columns.map(column => copy sheet.heading(column))
+  if candidates.first_where(heading => is_figure(heading)) is some(heading) {
+    fail Invalid {
+      message: "column \"{heading}\" isn't a candidate. Ballots for nobody belong under "
+        + "\"spoiled\", and other figures have to be left out",
+    }
+  }
+
+  if candidates.size < 2 {
     fail Invalid { message: "there have to be columns for at least two candidates" }
   }
 
@@ -75,8 +87,13 @@ pub fn parse_reports(text: Str, take register: Register) -> Election {
 
   // The sort is stable, so of two reports with one time, the lower row is the later.
   reports.sort_by(report => report.time)
-  candidates: List<Text> = candidate_columns.map(column => copy sheet.heading(column))
   Election { candidates, regions: register.regions, stations: register.stations, reports }
+}
+
+// Whether a heading is for a figure, such as "Total votes", that would skew a call as a candidate.
+fn is_figure(heading: Str) -> Bool {
+  unspaced = unicode.words(name_key(heading)).join("")
+  figure_words.any(word => unspaced.strip_prefix(word) is some("" | "votes" | "ballots"))
 }
 
 spec fn is_misdated(rows: [Report], row: Int, above: Int) -> Bool {
