@@ -2,6 +2,7 @@
 import server/scenarios { CommandResult, read_file, run_command, write_file }
 import ./model { Night, last_minute }
 import ./picture { Picture, picture_of }
+import ./svg
 
 const stations_csv = "station,region,registered\nMill,North,100\nQuay,South,50\nFarm,South,10\n"
 const reports_csv = """
@@ -323,5 +324,28 @@ test "Anna Blank is a candidate" with scenarios {
       2026-11-08 20:30,Quay,22,20,4
       """)
     expect ran.exit_code == 0 and ran.stderr.contains("Anna Blank is certain to win, since 20:30")
+  })
+}
+
+test "a doubled space doesn't split a region" with scenarios {
+  with_tool(() => {
+    write_file("reports", "time,station,Ana,Bo\n2026-11-08 20:05,Mill,85,10")
+    write_file("stations", "station,region,registered\nMill,Old Town,100\nQuay,Old  Town,50")
+    picture = Picture(run_command("stations reports").stdout)
+    expect picture.labels("Old  Town").is_empty()
+
+    name = picture.label("Old Town")
+    expect picture.beside(name, "text").map(label => label.text) == ["66.6% in"]
+    expect picture.beside(name, "rect").map(rect => rect.get("fill")) == [svg.paper, svg.wash]
+  })
+}
+
+test "a doubled space doesn't hide a station's name" with scenarios {
+  with_tool(() => {
+    ran = redraw(
+      "time,station,Ana,Bo\n2026-11-08 20:05,Mill,85,10\n2026-11-08 20:30,Old  Quay,40,10\n",
+      stations: "station,region,registered\nMill,Old Town,100\nOld Quay,Old  Town,50\n",
+    )
+    expect ran.exit_code == 0 and ran.stderr.contains("Ana: 86.2%, all in")
   })
 }
