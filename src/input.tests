@@ -201,3 +201,35 @@ test "the stations file may have a column for any figure" {
   expect problem_in("station,region,registered,Total,valid votes\nMill,North,100,45,40")
     == "no problem"
 }
+
+table Gap        | typed: Str | counts_as: Str {
+  space          | " "        | " "
+  two_spaces     | "  "       | " "
+  five_spaces    | "     "    | " "
+  no_space       | ""         | ""
+  tab            | "\t"       | "\t"
+  no_break_space | "\u{a0}"   | "\u{a0}"
+}
+
+test "wherever names are matched, a run of spaces is one space" {
+  first = [each(Gap.all), each(Gap.all)]
+  second = [each(Gap.all), each(Gap.all)]
+  one = "Old{first[0].typed}Mill{first[1].typed}Été"
+  other = "OLD{second[0].typed}MILL{second[1].typed}ÉTÉ"
+  is_same = first.map(gap => copy gap.counts_as) == second.map(gap => copy gap.counts_as)
+
+  regions = parse_stations("station,region,registered\nA,{one},1\nB,{other},1").regions
+  expect regions == if is_same { [one][..] } else { [one, other][..] }
+
+  listed = "station,region,registered\n{one},North,1\n"
+  expect problem_in("{listed}{other},North,1").ends_with("is listed twice") == is_same
+  expect (problem_in(listed, "time,station,Ana,Bo\n2026-11-08 20:00,{other},1,0") == "no problem")
+    == is_same
+
+  for problem in [
+    problem_in("station,region,registered,{one},{other}\nMill,North,1,,"),
+    problem_in(stations, "time,station,{one},{other}"),
+  ] {
+    expect problem.starts_with(if is_same { "two columns are called" } else { "no problem" })
+  }
+}

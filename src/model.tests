@@ -19,7 +19,7 @@ pub fn clock(minute: Int) -> Text {
 pub fn Night.new(seed: u64) -> Night {
   var rng = random.new(seed)
   names: List<Text> = ["Ana", "Bo", "Cy", "Di"]
-  regions: List<Text> = ["North", "South", "West"]
+  regions: List<Text> = ["North", "South", "Old Town"]
   var night = Night { candidates: names[..2 + rng.below(3)], stations: [], rows: [] }
   for _ in 0..=rng.below(4) {
     night.stations.push(Place { region: regions[rng.below(3)], registered: rng.below(6) })
@@ -49,9 +49,15 @@ pub fn Night.new(seed: u64) -> Night {
   night
 }
 
+// After a region's first station, its spaces are doubled.
 pub fn Night.stations_file(self) -> Text {
   var file = "station,region,registered\n"
-  for at, place in @stations { file.add("Station {at},{place.region},{place.registered}\n") }
+  for at, place in @stations {
+    is_first = @stations[..at].all(above => above.region != place.region)
+    region = place.region.replace(" ", if is_first { " " } else { "  " })
+    file.add("Station {at},{region},{place.registered}\n")
+  }
+
   file
 }
 
@@ -60,7 +66,7 @@ pub fn Night.reports_file(self) -> Text {
   var file = "station,spoiled,{@candidates.join(",")},note,time\n"
   for at, row in @rows {
     is_careless = at % 2 == 1
-    station = if is_careless { " STATION {row.station} " } else { "Station {row.station}" }
+    station = if is_careless { " STATION  {row.station} " } else { "Station {row.station}" }
     spoiled = if is_careless and row.spoiled == 0 { "" } else { "{row.spoiled}" }
     votes = row.votes.map(each => "{each}").join(",")
     date = if row.minute < 4 { "2026-11-08" } else { "2026-11-09" }
