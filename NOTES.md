@@ -10,8 +10,6 @@
 - **Can a station have votes from people who aren't registered there,** such as postal votes? Today
   its registered voters are its limit. One listed with 0 that reports 500 votes stays outstanding
   but holds up no call. If that can happen, list the most votes that it could have.
-- **Should the spaces inside a name count?** Today they do, so "Old Town" typed once with two spaces
-  is a second region, with a strip that has the same label.
 - **How many regions must it handle?** Memory grows with the regions times the distinct report
   times. 100,000 stations take 43 MB in 30 regions and 835 MB in 3,000, and 20,000 stations that
   are each a region take 2.4 GB. Finding the shades during the replay would avoid that.
@@ -41,7 +39,9 @@
   station. It comes after any other mistake in the file.
 - A time may have a fraction of a second. It counts, and is shown, to the millisecond.
 - A time is shown with its day if the reports span 24 hours, and its year if they span 365 days.
-- Names and headings match whatever their case, and the spaces around them.
+- Names and headings match whatever their case and the spaces around them, and a run of spaces
+  counts as one. Two stations or two headings that match are refused as duplicates.
+- A name is shown as it was typed, and a region as it was typed first.
 - A figure's heading is refused with any spacing or none, as in `TotalVotes` or `Turn out`.
 - A station may have no registered voters, but the whole election has to have some.
 - A band says "all in" once every station is in, and "no voters left" while the only stations

@@ -2,7 +2,7 @@
 // could be the correction that withdraws a call.
 import csv
 import time
-import unicode { name_key }
+import unicode
 import ./election { Ballots, Election, Report, Station }
 
 pub data Invalid { message: Text }
@@ -88,6 +88,13 @@ pub fn parse_reports(text: Str, take register: Register) -> Election {
   // The sort is stable, so of two reports with one time, the lower row is the later.
   reports.sort_by(report => report.time)
   Election { candidates, regions: register.regions, stations: register.stations, reports }
+}
+
+// Two names or headings match if they have the same key.
+fn name_key(name: Str) -> Text {
+  var key = unicode.name_key(name)
+  while key.contains("  ") { key = key.replace("  ", " ") }
+  key
 }
 
 // Whether a heading is for a figure, such as "Total votes", that would skew a call as a candidate.
