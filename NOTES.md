@@ -1,21 +1,9 @@
 # Notes
 
 ## Open questions
-- **What is a win?** SPEC.md doesn't say. We use the usual two-round rule: more than half of the
-  valid votes wins, and anything else is a runoff, even exactly half or an election with no votes.
-  A country with another threshold, or one that counts blank ballots in the total, needs a change.
-- **What if a correction has more votes than voters?** It still replaces the earlier report, so the
-  station goes back to outstanding. Keeping the old figures would rest a call on numbers that the
-  volunteer has taken back.
-- **Can a station have votes from people who aren't registered there,** such as postal votes? Today
-  its registered voters are its limit. One listed with 0 that reports 500 votes stays outstanding
-  but holds up no call. If that can happen, list the most votes that it could have.
-- **How many regions must it handle?** Memory grows with the regions times the distinct report
-  times. 100,000 stations take 43 MB in 30 regions and 835 MB in 3,000, and 20,000 stations that
-  are each a region take 2.4 GB. Finding the shades during the replay would avoid that.
-- **Do long names have to fit?** Widths are estimated, so a long name with many wide letters can run
-  some 25 pixels into the plot. A flag is cut at about 150 characters, even if that loses "is
-  certain to win". The tooltips have the whole text. Exact widths need an embedded typeface.
+- **Should a tab or a no-break space inside a name match a space?** Today it doesn't, since a file
+  with no doubled space has to keep its chart. So "Old Town" pasted once with a no-break space is a
+  second region, with a strip that has the same label.
 
 ## Rules that must always hold
 1. A win or a runoff is never called while the voters at the missing stations could overturn it,
@@ -33,6 +21,10 @@
 9. No heading in README.md's list of figures, such as `total`, is ever counted as a candidate.
 
 ## Other rules
+- A win is more than half of the valid votes. Anything else is a runoff, even exactly half or an
+  election with no votes.
+- A correction with more votes than voters still replaces the earlier report, so the station is
+  outstanding again.
 - Reports with the same time take effect together, so there's no call between them. If two are from
   one station, the lower row counts.
 - The refusal for a misdated row names the first such row, and the latest-dated one above it for its
@@ -56,4 +48,7 @@
 - A region's "% in" is rounded down. No region is underrepresented before a station is counted.
 - A runoff call doesn't say who is in the runoff.
 - Candidates are drawn in order of votes, and regions in the order of the stations file.
+- The widths of names are estimates, so a long one can run into the plot, and a flag is cut at about
+  150 characters. The tooltips have the whole text.
+- It's meant for up to a few hundred regions. Memory grows with the regions times the report times.
 - `--out` refuses to overwrite either input file.

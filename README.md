@@ -19,8 +19,11 @@ Both are CSV in UTF-8. The stations file lists every station, even those that ha
     Mill,North,100
     Quay,South,50
 
+A station's registered voters are its limit, so list a postal station with the most votes that it
+could have. One that's listed with 0 never holds up a call.
+
 The reports file has a row for each phone call. `spoiled` and `note` are optional, and
-**every other column is a candidate**:
+**every other column is a candidate**, apart from the figures that are refused below:
 
     time,station,Ana,Bo,Cy,spoiled,note
     2026-11-08 20:05,Mill,85,10,4,1,
@@ -45,6 +48,7 @@ It's 2 for a wrong command line or an unreadable file, and 3 if the chart can't 
 - A time that's wrong by a few hours, or wrong on a station's only row, isn't noticed.
 - In a file that's newest first, a correction with the same time as its report loses.
 - A heading outside the list above, such as `sum`, is taken for a candidate.
+- Stray quotes can still hide a row that also lacks a cell.
 
 ## How sure it is
 **Proved,** for any stations and reports once they've been read:
@@ -72,7 +76,7 @@ nothing about a run that crashes.
 
 **Only tested:** reading the files, turning the results into shapes, colors, percentages and words,
 and that nothing crashes.
-- With stray quotes in the notes, every row is read or the file is refused (src/input.tests).
+- With stray quotes in the notes, every whole row is read or the file is refused (src/input.tests).
 - With times drawn over a whole day, a file is refused just when a row is misdated, and the message
   has the right station and lines (src/input.tests).
 - Every heading in the list of figures is refused, in several cases and spacings (src/input.tests).
