@@ -28,7 +28,7 @@
 - Reports with the same time take effect together, so there's no call between them. If two are from
   one station, the lower row counts.
 - The refusal for a misdated row names the first such row, and the latest-dated one above it for its
-  station. It comes after any other mistake in the file.
+  station. If the file has another mistake too, that one is given instead.
 - A time may have a fraction of a second. It counts, and is shown, to the millisecond.
 - A time is shown with its day if the reports span 24 hours, and its year if they span 365 days.
 - Names and headings match whatever their case and the spaces around them, and a run of spaces
