@@ -1,9 +1,9 @@
 # Notes
 
 ## Open questions
-- **Should a tab or a no-break space inside a name match a space?** Today it doesn't, since a file
-  with no doubled space has to keep its chart. So "Old Town" pasted once with a no-break space is a
-  second region, with a strip that has the same label.
+- **Should Unicode's other spaces match a space too?** A tab and the ordinary no-break space
+  (U+00A0) do. The rest, such as the narrow no-break space (U+202F), don't, since everything else
+  has to stay as it was. So one of those inside a name can still split a region.
 
 ## Rules that must always hold
 1. A win or a runoff is never called while the voters at the missing stations could overturn it,
@@ -19,6 +19,10 @@
    stations' voters than of all the voters.
 8. A row is never passed over in favor of one above it that's dated more than six hours later.
 9. No heading in README.md's list of figures, such as `total`, is ever counted as a candidate.
+10. A candidate is shown as through, or as out, at exactly the moments when no possible finish could
+    make that untrue, even by one vote.
+11. Only a correction can take a standing back.
+12. `--places` changes no call, band or strip.
 
 ## Other rules
 - A win is more than half of the valid votes. Anything else is a runoff, even exactly half or an
@@ -31,8 +35,9 @@
   station. If the file has another mistake too, that one is given instead.
 - A time may have a fraction of a second. It counts, and is shown, to the millisecond.
 - A time is shown with its day if the reports span 24 hours, and its year if they span 365 days.
-- Names and headings match whatever their case and the spaces around them, and a run of spaces
-  counts as one. Two stations or two headings that match are refused as duplicates.
+- Names and headings match whatever their case and the spaces around them, and a run of spaces,
+  tabs and no-break spaces counts as one space. Two stations or two headings that match are refused
+  as duplicates.
 - A name is shown as it was typed, and a region as it was typed first.
 - A figure's heading is refused with any spacing or none, as in `TotalVotes` or `Turn out`.
 - A station may have no registered voters, but the whole election has to have some.
@@ -46,8 +51,20 @@
 - A worst finish is rounded down and a best finish up, to a tenth of a percent. So a winner by one
   vote can show "worst 50.0%", and the line under the headline gives the whole votes.
 - A region's "% in" is rounded down. No region is underrepresented before a station is counted.
-- A runoff call doesn't say who is in the runoff.
-- Candidates are drawn in order of votes, and regions in the order of the stations file.
+- With `--places N`, a candidate is through if in every finish they win, or else nobody wins and
+  fewer than N rivals have as many votes or more. They're out if in every finish a rival wins or at
+  least N rivals have more. Otherwise they're in doubt. A tie is never broken.
+- N is a whole number from 2 up, and may exceed the number of candidates. One that doesn't fit in 63
+  bits is a wrong command line.
+- Each change of standing has a line in the summary, after any call at that time. One away from
+  through or out ends with ", after a correction". It gets no flag in the chart.
+- The line that says who is in the runoff, and who is contending, appears only while a runoff is
+  certain.
+- "needs" gives the fewest outstanding voters whose votes would put a candidate through, whatever
+  the rest do. If all wouldn't be enough, they "can at best tie for a place", or with no voter
+  outstanding are "tied for a place".
+- Panels are drawn in order of votes, and regions in the order of the stations file. Wherever
+  candidates are listed in words, they're in the order of the columns.
 - The widths of names are estimates, so a long one can run into the plot, and a flag is cut at about
   150 characters. The tooltips have the whole text.
 - It's meant for up to a few hundred regions. Memory grows with the regions times the report times.
