@@ -80,7 +80,8 @@ and that nothing crashes.
 - With times drawn over a whole day, a file is refused just when a row is misdated, and the message
   has the right station and lines (src/input.tests).
 - Every heading in the list of figures is refused, in several cases and spacings (src/input.tests).
-- Names that differ in their runs of spaces match, everywhere in both files (src/input.tests).
+- Names that differ in their runs of spaces, tabs and no-break spaces match, everywhere in both files
+  (src/input.tests).
 - A model that tries every finish (src/model.tests) writes the two files for small elections, with
   corrections, spoiled ballots and rows out of order. The summary has to match it word for word.
 - The SVG for those files is read back by its own axes and legend (src/picture.tests). Just before

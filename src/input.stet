@@ -92,7 +92,7 @@ pub fn parse_reports(text: Str, take register: Register) -> Election {
 
 // Two names or headings match if they have the same key.
 fn name_key(name: Str) -> Text {
-  var key = unicode.name_key(name)
+  var key = unicode.name_key(name).replace("\t", " ").replace("\u{a0}", " ")
   while key.contains("  ") { key = key.replace("  ", " ") }
   key
 }

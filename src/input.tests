@@ -202,16 +202,18 @@ test "the stations file may have a column for any figure" {
     == "no problem"
 }
 
-table Gap        | typed: Str | counts_as: Str {
-  space          | " "        | " "
-  two_spaces     | "  "       | " "
-  five_spaces    | "     "    | " "
-  no_space       | ""         | ""
-  tab            | "\t"       | "\t"
-  no_break_space | "\u{a0}"   | "\u{a0}"
+table Gap        | typed: Str   | counts_as: Str {
+  space          | " "          | " "
+  two_spaces     | "  "         | " "
+  five_spaces    | "     "      | " "
+  no_space       | ""           | ""
+  tab            | "\t"         | " "
+  no_break_space | "\u{a0}"     | " "
+  mixed          | " \t\u{a0} " | " "
+  thin_space     | "\u{2009}"   | "\u{2009}"
 }
 
-test "wherever names are matched, a run of spaces is one space" {
+test "wherever names are matched, a run of spaces, tabs and no-break spaces is one space" {
   first = [each(Gap.all), each(Gap.all)]
   second = [each(Gap.all), each(Gap.all)]
   one = "Old{first[0].typed}Mill{first[1].typed}Été"

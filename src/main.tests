@@ -349,3 +349,23 @@ test "a doubled space doesn't hide a station's name" with scenarios {
     expect ran.exit_code == 0 and ran.stderr.contains("Ana: 86.2%, all in")
   })
 }
+
+test "a tab or a no-break space doesn't hide a station's name" with scenarios {
+  with_tool(() => {
+    ran = redraw(
+      """
+        time,station,Ana,Bo
+        2026-11-08 20:05,Old\u{a0}Mill,85,10
+        2026-11-08 20:30,Old \tQuay,40,10
+        """,
+      stations: "station,region,registered\nOld Mill,North,100\nOld Quay,South,50\n",
+    )
+    expect ran.stderr == """
+      20:05 Ana is certain to win
+      Ana is certain to win, since 20:05
+        Ana: 86.2%, all in
+        Bo: 13.8%, all in
+
+      """
+  })
+}
