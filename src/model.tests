@@ -118,6 +118,10 @@ pub fn Share.rounded(self) -> Text {
 // The count at one minute, and every set of votes that it could end with.
 pub data Standing { votes: List<Int>, missing: Int, finishes: List<List<Int>> }
 
+pub fn Standing.new(votes: [Int], missing: Int) -> Standing {
+  Standing { votes, missing, finishes: finishes(votes, missing) }
+}
+
 pub fn Night.at(self, minute: Int) -> Standing {
   var votes = List.filled(@candidates.size, 0), missing = 0
   for station, place in @stations {
@@ -128,7 +132,7 @@ pub fn Night.at(self, minute: Int) -> Standing {
     }
   }
 
-  Standing { votes, missing, finishes: finishes(votes, missing) }
+  Standing(votes, missing)
 }
 
 // Whoever isn't given to a candidate has stayed at home or spoiled their ballot.
@@ -152,6 +156,26 @@ pub fn Standing.verdict(self) -> Verdict {
   }
 
   if endings is [only] { only } else { :open }
+}
+
+// What the ticket calls a candidate's standing.
+pub type Fate = in_doubt | through | out
+
+pub fn Standing.fate(self, candidate: Int, places: Int) -> Fate {
+  var is_through = true, is_out = true
+  for finish in @finishes {
+    winner = finish.find_where(votes => votes > finish.sum() - votes)
+    rivals = finish[..candidate] + finish[candidate + 1..]
+    level_or_ahead = rivals.count(votes => votes >= finish[candidate])
+    ahead = rivals.count(votes => votes > finish[candidate])
+    if not (winner == candidate or (winner is none and level_or_ahead < places)) {
+      is_through = false
+    }
+
+    if not ((winner is not none and winner != candidate) or ahead >= places) { is_out = false }
+  }
+
+  if is_through { :through } else if is_out { :out } else { :in_doubt }
 }
 
 pub fn Standing.share(self, candidate: Int) -> Share {

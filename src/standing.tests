@@ -1,0 +1,51 @@
+import ./model
+
+fn standings_of(take votes: List<Size>, outstanding: Size, places: Places = 2) -> List<Standing> {
+  standings(Tally { votes, outstanding }, places)
+}
+
+test "one vote decides whether two rivals can both catch up" {
+  expect standings_of([39, 30, 26, 5], outstanding: 21)[0] == :through
+  expect standings_of([39, 30, 26, 5], outstanding: 22)[0] == :in_doubt
+}
+
+test "one vote decides whether a candidate can still tie for a place" {
+  expect standings_of([39, 30, 26, 5], outstanding: 24)[3] == :out
+  expect standings_of([39, 30, 26, 5], outstanding: 25)[3] == :in_doubt
+}
+
+test "a sure second isn't through while the leader could win outright" {
+  expect standings_of([48, 45, 7], outstanding: 4) == [:through, :through, :out]
+  expect standings_of([48, 45, 7], outstanding: 5) == [:through, :in_doubt, :out]
+}
+
+test "a certain winner is through and the rest are out, however many places there are" {
+  places = each(2, 3, 4, Int.max_value())
+  expect standings_of([10, 85, 5], outstanding: 50, places) == [:out, :through, :out]
+}
+
+test "a tie for the last place is never broken" {
+  expect standings_of([4, 3, 3], outstanding: 0) == [:through, :in_doubt, :in_doubt]
+  expect standings_of([0, 0, 0], outstanding: 0) == [:in_doubt, :in_doubt, :in_doubt]
+  expect standings_of([0, 0, 0], outstanding: 0, places: 3) == [:through, :through, :through]
+}
+
+test "the gaps of many rivals can't overflow" {
+  votes = List.filled(500, Size(0)) + [1 << 55, 1 << 55]
+  expect standings_of(votes, outstanding: 0, places: 501)[499..] == [:in_doubt, :through, :through]
+}
+
+type Votes = Int where 0 <= it <= 9
+type Missing = Int where 0 <= it <= 7
+data Small { votes: [Votes; 6], missing: Missing }
+
+test "every standing agrees with trying every finish" (small: Small) {
+  votes = small.votes[..each(2..=6)]
+  tally = Tally { votes: votes.map(each => Size(each)), outstanding: small.missing }
+  count = model.Standing(votes.map(each => Int(each)), small.missing)
+  for places in 2..=votes.size + 1 {
+    for candidate, found in standings(tally, places) {
+      expect found.name == count.fate(candidate, places).name
+    }
+  }
+}
