@@ -178,6 +178,16 @@ pub fn Standing.fate(self, candidate: Int, places: Int) -> Fate {
   if is_through { :through } else if is_out { :out } else { :in_doubt }
 }
 
+pub fn Standing.votes_needed(self, candidate: Int, places: Int) -> Int? {
+  for more in 0..=@missing {
+    var votes = copy @votes
+    votes[candidate] += more
+    if Standing(votes, @missing - more).fate(candidate, places) == :through { return more }
+  }
+
+  none
+}
+
 pub fn Standing.share(self, candidate: Int) -> Share {
   Share { part: @votes[candidate], whole: @votes.sum() }
 }

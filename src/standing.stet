@@ -13,6 +13,32 @@ pub fn standings(tally: Tally, places: Places) -> List<Standing> {
   tally.votes.map(votes => field.standing(votes))
 }
 
+// Returns the fewest missing voters whose votes would put a candidate through, whatever the rest
+// do, or none if all of them wouldn't be enough.
+pub fn votes_needed(tally: Tally, places: Places, candidate: Size) -> Size? {
+  require candidate < tally.votes.size
+
+  if not is_through_with(tally, places, candidate, tally.outstanding) { return none }
+  var low: Size = 0, enough = tally.outstanding
+  while low < enough {
+    middle = (low + enough) / 2
+    if is_through_with(tally, places, candidate, middle) {
+      enough = middle
+    } else {
+      low = middle + 1
+    }
+  }
+
+  enough
+}
+
+// Whether a candidate would be through if `more` of the missing voters had voted for them.
+fn is_through_with(take tally: Tally, places: Places, candidate: Size, more: Size) -> Bool {
+  tally.votes[candidate] += more
+  tally.outstanding -= more
+  Field(tally, places).standing(tally.votes[candidate]) == :through
+}
+
 // A tally that's sorted once for all the candidates. `ranked` has the votes from fewest to most,
 // and `total` is the number of votes if every missing voter turns out.
 type Field { ranked: List<Size>, outstanding: Size, total: Int, places: Places }

@@ -35,6 +35,18 @@ test "the gaps of many rivals can't overflow" {
   expect standings_of(votes, outstanding: 0, places: 501)[499..] == [:in_doubt, :through, :through]
 }
 
+fn needs(take votes: List<Size>, outstanding: Size, places: Places = 2) -> List<Size?> {
+  tally = Tally { votes, outstanding }
+  List.filled_by(tally.votes.size, candidate => votes_needed(tally, places, candidate))
+}
+
+test "a candidate needs enough to hold off the rivals, and to deny the leader a win" {
+  expect needs([39, 30, 26, 5], outstanding: 20) == [0, 9, 13, none]
+  expect needs([4900, 4700, 400], outstanding: 3000) == [1200, 1400, none]
+  expect needs([35, 30, 22, 12], outstanding: 10, places: 3) == [0, 0, 1, none]
+  expect needs([0, 0, 0], outstanding: 1 << 56) == [1 << 55, 1 << 55, 1 << 55]
+}
+
 type Votes = Int where 0 <= it <= 9
 type Missing = Int where 0 <= it <= 7
 data Small { votes: [Votes; 6], missing: Missing }
@@ -46,6 +58,17 @@ test "every standing agrees with trying every finish" (small: Small) {
   for places in 2..=votes.size + 1 {
     for candidate, found in standings(tally, places) {
       expect found.name == count.fate(candidate, places).name
+    }
+  }
+}
+
+test "the votes needed agree with trying every number" (small: Small) {
+  votes = small.votes[..each(2..=4)]
+  tally = Tally { votes: votes.map(each => Size(each)), outstanding: small.missing }
+  count = model.Standing(votes.map(each => Int(each)), small.missing)
+  for places in 2..=votes.size {
+    for candidate in 0..votes.size {
+      expect votes_needed(tally, places, candidate) == count.votes_needed(candidate, places)
     }
   }
 }
