@@ -277,6 +277,24 @@ fn Night.announce(self, verdict: Verdict) -> Text {
   }
 }
 
+// A minute at which a candidate's fate changed.
+pub data Shift { minute: Int, candidate: Int, before: Fate, after: Fate }
+
+// In time order, and then in the order of the columns.
+pub fn Night.shifts(self, places: Int) -> List<Shift> {
+  var shifts = List<Shift>(), fates = List.filled(@candidates.size, Fate.in_doubt)
+  for minute in -1..=last_minute {
+    standing = @at(minute)
+    for candidate, edit before in fates {
+      after = standing.fate(candidate, places)
+      if after != before { shifts.push(Shift { minute, candidate, before, after }) }
+      before = after
+    }
+  }
+
+  shifts
+}
+
 // The tests that draw on these nights would pass idly if nothing happened in them.
 test "the nights are eventful" {
   nights = List.filled_by(40, seed => Night(u64(seed)))
@@ -298,4 +316,7 @@ test "the nights are eventful" {
 
   shades = nights.flat_map(night => night.regions().map(name => night.representation(name, 5)))
   expect Set.of(shades).size == 4
+
+  shifts = nights.flat_map(night => night.shifts(2))
+  expect Set.of(shifts.map(shift => (shift.before, shift.after))).size == 6
 }
