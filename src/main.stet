@@ -5,6 +5,8 @@ import system
 import ./chart { chart }
 import ./election { Election }
 import ./input
+import ./race { Race }
+import ./standing { Places }
 import ./summary { summary }
 import ./timeline { replay }
 
@@ -13,10 +15,11 @@ data Options {
   stations: cli.File,  // CSV with the columns station, region and registered
   reports: cli.File,   // CSV with the columns time, station and one for each candidate
   out: cli.File?,      // save the SVG here instead of printing it
+  places: Places?,     // say who goes through to a runoff with N places
 }
 
 Options is cli.Cli {
-  stations as "STATIONS", reports as "REPORTS", out as "-o --out"
+  stations as "STATIONS", reports as "REPORTS", out as "-o --out", places as "--places N"
 }
 
 data Failure { exit_code: u8, message: Text }
@@ -51,11 +54,12 @@ fn write_chart(options: Options, picture: Str) {
 fn run(options: Options) {
   election = read_election(options)
   timeline = replay(election)
+  race = options.places.map(places => Race(timeline, places))
   write_chart(options, chart(election, timeline)) catch io.Error(e) {
     fail Failure { exit_code: 3, message: "the chart wasn't written: {e}" }
   }
 
-  io.print_error(summary(election, timeline))
+  io.print_error(summary(election, timeline, race))
 }
 
 fn main() -> u8 {

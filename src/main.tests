@@ -57,9 +57,18 @@ test "a count isn't all in while a station with no voters stays outstanding" wit
   })
 }
 
-fn expected_summary(night: Night) -> Text {
-  var lines = night.turns().map(turn => "{model.clock(turn.minute)} {night.news(turn)}")
+fn expected_summary(night: Night, places: Int? = none) -> Text {
+  turns = night.turns()
+  shifts = places.map(number => night.shifts(number)) else []
+  var lines = List<Text>()
+  for minute in 0..=last_minute {
+    news = turns.filter(turn => turn.minute == minute).map(turn => night.news(turn))
+      + shifts.filter(shift => shift.minute == minute).map(shift => night.shift_news(shift))
+    lines.append(news.map(told => "{model.clock(minute)} {told}"))
+  }
+
   lines.push(night.headline())
+  if places is some(number) and night.lineup(number) is some(line) { lines.push(line) }
 
   standing = night.at(last_minute)
   for candidate, name in night.candidates {
@@ -67,7 +76,8 @@ fn expected_summary(night: Night) -> Text {
     range = "can finish {worst.rounded_down()} to {best.rounded_up()}"
     share = standing.share(candidate).rounded()
     prospects = if standing.missing == 0 { night.closing_words() } else { range }
-    lines.push("  {name}: {share}, {prospects}")
+    ending = places.map(number => ", {night.last_words(candidate, number)}") else ""
+    lines.push("  {name}: {share}, {prospects}{ending}")
   }
 
   for station, place in night.stations {
@@ -91,6 +101,18 @@ test "from the two files, the summary agrees with trying every finish" (seed: u6
 
     // So what the other tests read from `picture_of` is true of the command's chart.
     expect Picture(ran.stdout) == picture_of(night)
+  })
+}
+
+test "with --places, the summary agrees with trying every finish" (seed: u64) with scenarios {
+  night = Night(seed)
+  places = 2 + Int(seed % 3)
+  with_tool(() => {
+    write_file("stations", night.stations_file())
+    write_file("reports", night.reports_file())
+    ran = run_command("stations reports --places {places}")
+    expect ran.stderr == expected_summary(night, places)
+    expect ran.exit_code == 0
   })
 }
 
@@ -367,5 +389,168 @@ test "a tab or a no-break space doesn't hide a station's name" with scenarios {
         Bo: 13.8%, all in
 
       """
+  })
+}
+
+// Returns the summary, given the voters at Mill and at Quay.
+fn with_places(places: Int, mill: Int, quay: Int, reports: Str) -> Text {
+  write_file("stations", "station,region,registered\nMill,North,{mill}\nQuay,South,{quay}\n")
+  write_file("reports", reports)
+  ran = run_command("stations reports --places {places} --out chart.svg")
+  expect ran.exit_code == 0 and ran.stdout == ""
+  ran.stderr.trim_end()
+}
+
+test "a candidate is through if either rival could catch them, but not both" with scenarios {
+  with_tool(() => {
+    reports = """
+      time,station,Ana,Bo,Cy,Di
+      2026-11-08 20:05,Mill,39,30,26,5
+      """
+    expect with_places(2, mill: 100, quay: 20, reports) == """
+      20:05 A runoff is certain
+      20:05 Ana is through
+      20:05 Di is out
+      A runoff is certain, since 20:05
+      In the runoff: Ana. Contending: Bo, Cy.
+        Ana: 39.0%, can finish 32.5% to 49.2%, through since 20:05
+        Bo: 30.0%, can finish 25.0% to 41.7%, needs 9 more votes to be through
+        Cy: 26.0%, can finish 21.6% to 38.4%, needs 13 more votes to be through
+        Di: 5.0%, can finish 4.1% to 20.9%, out since 20:05
+      """
+  })
+}
+
+test "a correction can reverse a standing" with scenarios {
+  with_tool(() => {
+    reports = """
+      time,station,Ana,Bo,Cy,Di
+      2026-11-08 20:05,Mill,39,30,26,5
+      2026-11-08 20:30,Mill,5,30,29,36
+      2026-11-08 21:00,Quay,0,8,9,3
+      """
+    expect with_places(2, mill: 100, quay: 20, reports) == """
+      20:05 A runoff is certain
+      20:05 Ana is through
+      20:05 Di is out
+      20:30 Ana is out, after a correction
+      20:30 Di is in doubt again, after a correction
+      21:00 Di is through
+      A runoff is certain, since 20:05
+      In the runoff: Di. Contending: Bo, Cy.
+        Ana: 4.2%, all in, out since 20:30
+        Bo: 31.7%, all in, tied for a place
+        Cy: 31.7%, all in, tied for a place
+        Di: 32.5%, all in, through since 21:00
+      """
+  })
+}
+
+test "a certain winner is through, until a correction" with scenarios {
+  with_tool(() => {
+    reports = """
+      time,station,Ana,Bo,Cy
+      2026-11-08 20:05,Mill,85,10,5
+      2026-11-08 20:30,Mill,85,10,6
+      """
+    expect with_places(2, mill: 100, quay: 50, reports) == """
+      20:05 Ana is certain to win
+      20:05 Ana is through
+      20:05 Bo is out
+      20:05 Cy is out
+      20:30 Call withdrawn by a correction
+      20:30 Ana is in doubt again, after a correction
+      20:30 Bo is in doubt again, after a correction
+      20:30 Cy is in doubt again, after a correction
+      No result is certain yet
+        Ana: –, can finish 0.0% to 100.0%, needs 75 more votes to be through
+        Bo: –, can finish 0.0% to 100.0%, needs 75 more votes to be through
+        Cy: –, can finish 0.0% to 100.0%, needs 75 more votes to be through
+      Mill stays outstanding: more votes than its 100 voters
+      """
+  })
+}
+
+test "with three places, the last can be a vote away or at best a tie" with scenarios {
+  with_tool(() => {
+    reports = """
+      time,station,Ana,Bo,Cy,Di
+      2026-11-08 20:05,Mill,35,30,22,12
+      """
+    expect with_places(3, mill: 100, quay: 10, reports) == """
+      20:05 A runoff is certain
+      20:05 Ana is through
+      20:05 Bo is through
+      A runoff is certain, since 20:05
+      In the runoff: Ana, Bo. Contending: Cy, Di.
+        Ana: 35.4%, can finish 32.1% to 41.3%, through since 20:05
+        Bo: 30.3%, can finish 27.5% to 36.7%, through since 20:05
+        Cy: 22.2%, can finish 20.1% to 29.4%, needs 1 more vote to be through
+        Di: 12.1%, can finish 11.0% to 20.2%, can at best tie for a place
+      """
+  })
+}
+
+test "nobody is listed while a runoff isn't certain" with scenarios {
+  with_tool(() => {
+    reports = """
+      time,station,Ana,Bo,Cy
+      2026-11-08 20:05,Mill,4900,4700,400
+      """
+    expect with_places(2, mill: 10000, quay: 3000, reports) == """
+      20:05 Cy is out
+      No result is certain yet
+        Ana: 49.0%, can finish 37.6% to 60.8%, needs 1,200 more votes to be through
+        Bo: 47.0%, can finish 36.1% to 59.3%, needs 1,400 more votes to be through
+        Cy: 4.0%, can finish 3.0% to 26.2%, out since 20:05
+      """
+  })
+}
+
+test "a tie leaves everyone contending" with scenarios {
+  with_tool(() => {
+    reports = """
+      time,station,Ana,Bo,Cy
+      2026-11-08 20:05,Mill,40,35,25
+      2026-11-08 20:30,Quay,2,0,0
+      2026-11-08 20:40,Mill,30,32,32
+      """
+    expect with_places(2, mill: 100, quay: 2, reports) == """
+      20:05 A runoff is certain
+      20:05 Ana is through
+      20:05 Bo is through
+      20:05 Cy is out
+      20:40 Ana is in doubt again, after a correction
+      20:40 Bo is in doubt again, after a correction
+      20:40 Cy is in doubt again, after a correction
+      A runoff is certain, since 20:05
+      Contending: Ana, Bo, Cy.
+        Ana: 33.3%, all in, tied for a place
+        Bo: 33.3%, all in, tied for a place
+        Cy: 33.3%, all in, tied for a place
+      """
+  })
+}
+
+test "a standing's time has its day when a call's would" with scenarios {
+  with_tool(() => {
+    reports = "time,station,Ana,Bo\n2026-11-08 20:05,Mill,85,10\n2026-11-10 09:00,Quay,1,1"
+    told = with_places(2, mill: 100, quay: 50, reports)
+    expect told.contains(each("\n8 Nov 20:05 Bo is out\n", "through since 8 Nov 20:05\n"))
+  })
+}
+
+test "--places takes only a whole number from 2 up" with scenarios {
+  places = each("1", "0", "-2", "2.5", "two", "")
+  with_tool(() => {
+    ran = run_command("stations reports --places {places}")
+    expect ran.exit_code == 2 and ran.stdout == "" and ran.stderr.contains("--places")
+  })
+}
+
+test "there may be more places than candidates" with scenarios {
+  with_tool(() => {
+    ran = run_command("stations reports --places {each(4, Int.max_value())}")
+    expect ran.stderr.contains("since 21:00\nIn the runoff: Ana, Bo, Cy.\n")
   })
 }

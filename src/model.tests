@@ -295,6 +295,52 @@ pub fn Night.shifts(self, places: Int) -> List<Shift> {
   shifts
 }
 
+pub fn Night.shift_news(self, shift: Shift) -> Text {
+  name = @candidates[shift.candidate]
+  match (shift.before, shift.after) {
+    (:in_doubt, :through) => "{name} is through"
+    (:in_doubt, :out) => "{name} is out"
+    (_, :through) => "{name} is through, after a correction"
+    (_, :out) => "{name} is out, after a correction"
+    (_, :in_doubt) => "{name} is in doubt again, after a correction"
+  }
+}
+
+// The line under the headline, if there is one.
+pub fn Night.lineup(self, places: Int) -> Text? {
+  standing = @at(last_minute)
+  if standing.verdict() != :runoff { return none }
+
+  var through = List<Text>(), contending = List<Text>()
+  for candidate, name in @candidates {
+    match standing.fate(candidate, places) {
+      :through => through.push(name)
+      :in_doubt => contending.push(name)
+      :out => {}
+    }
+  }
+
+  if contending.is_empty() { return "In the runoff: {through.join(", ")}." }
+  if through.is_empty() { return "Contending: {contending.join(", ")}." }
+  "In the runoff: {through.join(", ")}. Contending: {contending.join(", ")}."
+}
+
+// The words that end a candidate's line.
+pub fn Night.last_words(self, candidate: Int, places: Int) -> Text {
+  standing = @at(last_minute)
+  since = @shifts(places).last_where(shift => shift.candidate == candidate)?.minute else -1
+  match standing.fate(candidate, places) {
+    :through => "through since {clock(since)}"
+    :out => "out since {clock(since)}"
+    :in_doubt => match standing.votes_needed(candidate, places) {
+      some(1) => "needs 1 more vote to be through"
+      some(more) => "needs {more} more votes to be through"
+      none if standing.missing > 0 => "can at best tie for a place"
+      none => "tied for a place"
+    }
+  }
+}
+
 // The tests that draw on these nights would pass idly if nothing happened in them.
 test "the nights are eventful" {
   nights = List.filled_by(40, seed => Night(u64(seed)))

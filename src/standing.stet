@@ -3,7 +3,7 @@
 import ./tally { Tally }
 
 // The number of places in the runoff.
-pub type Places = Int where it >= 2
+pub type Places = Int where it >= 2, "has to be 2 or more"
 
 pub type Standing = in_doubt | through | out
 
@@ -33,10 +33,11 @@ pub fn votes_needed(tally: Tally, places: Places, candidate: Size) -> Size? {
 }
 
 // Whether a candidate would be through if `more` of the missing voters had voted for them.
-fn is_through_with(take tally: Tally, places: Places, candidate: Size, more: Size) -> Bool {
-  tally.votes[candidate] += more
-  tally.outstanding -= more
-  Field(tally, places).standing(tally.votes[candidate]) == :through
+fn is_through_with(tally: Tally, places: Places, candidate: Size, more: Size) -> Bool {
+  var after = copy tally
+  after.votes[candidate] += more
+  after.outstanding -= more
+  Field(after, places).standing(after.votes[candidate]) == :through
 }
 
 // A tally that's sorted once for all the candidates. `ranked` has the votes from fewest to most,

@@ -2,6 +2,8 @@
 import time
 import ./count { Count }
 import ./election { Election }
+import ./race { Race, Runner, Turn }
+import ./standing { Standing }
 import ./tally { Band, Outcome, Tally }
 import ./timeline { Change }
 
@@ -90,6 +92,47 @@ pub fn reason(election: Election, tally: Tally) -> Text {
       "{who} needs {(majority - band.worst).with_noun("more vote")} to be sure of a win at any turnout."
     }
   }
+}
+
+pub fn turn(election: Election, candidate: Size, event: Turn) -> Text {
+  state = match event.after {
+    :through => "through"
+    :out => "out"
+    :in_doubt => "in doubt again"
+  }
+
+  news = "{election.candidates[candidate]} is {state}"
+  if event.before == :in_doubt { news } else { "{news}, after a correction" }
+}
+
+// Who is in the runoff and who may yet be. It's none unless a runoff is certain.
+pub fn lineup(election: Election, tally: Tally, race: Race) -> Text? {
+  if tally.call() != :runoff { return none }
+
+  var halves = List<Text>()
+  for (heading, wanted) in [
+    ("In the runoff", Standing.through),
+    ("Contending", Standing.in_doubt),
+  ] {
+    var names = List<Str>()
+    for candidate, runner in race.runners {
+      if runner.standing() == wanted { names.push(election.candidates[candidate]) }
+    }
+
+    if not names.is_empty() { halves.push("{heading}: {names.join(", ")}.") }
+  }
+
+  halves.join(" ")
+}
+
+// Since when a candidate has been through or out, or else what it would take to be through.
+pub fn standing(election: Election, tally: Tally, runner: Runner) -> Text {
+  if runner.turns.last() is some(last) and last.after != :in_doubt {
+    return "{last.after.name} since {when(election, last.time)}"
+  }
+
+  if runner.needs is some(votes) { return "needs {votes.with_noun("more vote")} to be through" }
+  if tally.outstanding == 0 { "tied for a place" } else { "can at best tie for a place" }
 }
 
 expect percent(2, 3) == "66.7%"
