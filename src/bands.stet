@@ -3,6 +3,8 @@
 import markup
 import ./axis { Axis }
 import ./election { Election }
+import ./places
+import ./race { Race }
 import ./svg { Pen, Point, margin, plot_left, plot_right }
 import ./tally { Band }
 import ./timeline { Step, Timeline }
@@ -14,20 +16,26 @@ const palette: [Str] = [
 
 const panel_height = 140.0
 const panel_gap = 24.0
+const bar_gap = 6.0
 
 pub fn color(candidate: Size) -> Str { palette[candidate % palette.size] }
 
-pub fn height(election: Election) -> F64 {
-  F64(election.candidates.size) * (panel_height + panel_gap) - panel_gap
+// From the top of one panel to the top of the next.
+fn spacing(race: Race?) -> F64 {
+  panel_height + panel_gap + if race is none { 0.0 } else { bar_gap + places.bar_height }
+}
+
+pub fn height(election: Election, race: Race?) -> F64 {
+  F64(election.candidates.size) * spacing(race) - panel_gap
 }
 
 // The leader comes first, but colors follow the file, so that they stay put from run to run.
-pub fn draw(election: Election, timeline: Timeline, axis: Axis, top: F64) -> Html {
+pub fn draw(election: Election, timeline: Timeline, race: Race?, axis: Axis, top: F64) -> Html {
   tally = timeline.count.tally()
   ranking = List.filled_by(tally.votes.size, at => Size(at)).sorted_by(at => -tally.votes[at])
   var shapes: Html = ""
   for place, candidate in ranking {
-    panel = Panel { candidate, top: top + F64(place) * (panel_height + panel_gap) }
+    panel = Panel { candidate, top: top + F64(place) * spacing(race) }
     shapes.add(axis.grid(panel.top, panel.top + panel_height))
     shapes.add(panel.scale())
     shapes.add(panel.band(timeline.steps, axis))
@@ -40,6 +48,12 @@ pub fn draw(election: Election, timeline: Timeline, axis: Axis, top: F64) -> Htm
     )
     shapes.add(svg.text(margin, middle + 7.0, words.share(tally, candidate), :figure, svg.ink))
     shapes.add(svg.text(margin, middle + 27.0, tally.votes[candidate].with_noun("vote")))
+    if race is some(known) {
+      runner = known.runners[candidate]
+      bar_top = panel.top + panel_height + bar_gap
+      shapes.add(places.caption(words.standing(election, tally, runner), middle + 47.0))
+      shapes.add(places.bar(election, candidate, runner.turns, color(candidate), axis, bar_top))
+    }
   }
 
   shapes

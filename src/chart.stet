@@ -5,19 +5,30 @@ import ./axis { Axis }
 import ./bands
 import ./election { Election }
 import ./marks
+import ./places
+import ./race { Race }
 import ./strips
 import ./svg { margin, page_width, plot_left, px }
 import ./timeline { Timeline }
 import ./words
 
-pub fn chart(election: Election, timeline: Timeline) -> Text {
+pub fn chart(election: Election, timeline: Timeline, race: Race? = none) -> Text {
   axis = Axis(timeline.steps)
   changes = timeline.changes()
+  tally = timeline.count.tally()
   var page = Page {}
   page.paragraph(words.headline(election, changes), :title, svg.ink)
-  page.paragraph(words.reason(election, timeline.count.tally()), :body, svg.ink)
+  if race is some(known) and words.lineup(election, tally, known) is some(line) {
+    page.paragraph(line, :name, svg.ink)
+  }
+
+  page.paragraph(words.reason(election, tally), :body, svg.ink)
   page.paragraph(progress(timeline), :body, svg.ink)
   page.paragraph(how_to_read, :body, svg.muted)
+  if race is some(known) {
+    page.paragraph(places.explanation(known.places), :body, svg.muted)
+    page.add(places.legend(page.y + 6.0), 6.0 + places.bar_height)
+  }
 
   flags = marks.place_flags(election, changes, axis)
   page.y += 18.0 + marks.flags_height(flags)
@@ -32,7 +43,7 @@ pub fn chart(election: Election, timeline: Timeline) -> Text {
   }
 
   page.y += 14.0
-  page.add(bands.draw(election, timeline, axis, page.y), bands.height(election))
+  page.add(bands.draw(election, timeline, race, axis, page.y), bands.height(election, race))
   times_under_bands = axis.labels(page.y)
   page.y += 36.0
   page.paragraph("Underrepresented regions", :name, svg.ink)

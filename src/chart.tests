@@ -151,7 +151,7 @@ fn contrast(color: Str, other: Str) -> F64 {
 }
 
 test "no label or panel is painted over, and every label stands out" (seed: u64) {
-  picture = picture_of(Night(seed))
+  picture = picture_of(Night(seed), each(none, 2))
   frames = picture.frames()
   var labels = List<Spot>(), patches = List<Patch>()
   for shape in picture.shapes {

@@ -55,7 +55,7 @@ fn run(options: Options) {
   election = read_election(options)
   timeline = replay(election)
   race = options.places.map(places => Race(timeline, places))
-  write_chart(options, chart(election, timeline)) catch io.Error(e) {
+  write_chart(options, chart(election, timeline, race)) catch io.Error(e) {
     fail Failure { exit_code: 3, message: "the chart wasn't written: {e}" }
   }
 

@@ -113,6 +113,7 @@ test "with --places, the summary agrees with trying every finish" (seed: u64) wi
     ran = run_command("stations reports --places {places}")
     expect ran.stderr == expected_summary(night, places)
     expect ran.exit_code == 0
+    expect Picture(ran.stdout) == picture_of(night, places)
   })
 }
 

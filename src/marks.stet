@@ -106,7 +106,7 @@ pub fn call_lane(election: Election, changes: [Change], axis: Axis, top: F64) ->
     left = axis.x(change.time)
     right = changes.get(at + 1).map(next => axis.x(next.time)) else plot_right
     var bar = svg.rect(left, top, right - left, 18.0, color(change.called))
-    if at < changes.size - 1 { bar = "<g opacity=\"0.35\">{bar}</g>" }
+    if at < changes.size - 1 { bar = svg.pale(bar) }
     shapes.add(svg.with_tooltip(caption(election, change), bar))
   }
 

@@ -3,6 +3,7 @@
 import ./chart { chart }
 import ./input
 import ./model { Night, Share, last_minute }
+import ./race { Race }
 import ./timeline { replay }
 
 // Coordinates are written to a tenth of a pixel, and a smaller move than 0.05 is left out.
@@ -16,9 +17,10 @@ pub data Shape { tag: Text, attributes: Map<Text, Text>, text: Text, tooltip: Te
 // The shapes are in the order that they're painted in.
 pub data Picture { shapes: List<Shape> }
 
-pub fn picture_of(night: Night) -> Picture {
+pub fn picture_of(night: Night, places: Int? = none) -> Picture {
   election = input.parse_reports(night.reports_file(), input.parse_stations(night.stations_file()))
-  Picture(chart(election, replay(election)))
+  timeline = replay(election)
+  Picture(chart(election, timeline, places.map(number => Race(timeline, number))))
 }
 
 pub fn Picture.new(source: Str) -> Picture {

@@ -64,6 +64,9 @@ pub fn with_tooltip(tooltip: Str, shape: Html) -> Html {
   "<g><title>{tooltip}</title>{shape}</g>\n"
 }
 
+// Fades what a correction took back.
+pub fn pale(shape: Html) -> Html { "<g opacity=\"0.35\">{shape}</g>" }
+
 pub fn rect(x: F64, y: F64, width: F64, height: F64, color: Str) -> Html {
   """
     <rect x="{px(x)}" y="{px(y)}" width="{px(width)}" height="{px(height)}" fill="{color}"/>

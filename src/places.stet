@@ -1,0 +1,89 @@
+// Draws who is through to the runoff and who is out: a bar under each panel, and its legend.
+import markup
+import unicode/wrapping
+import ./axis { Axis }
+import ./election { Election }
+import ./race { Turn }
+import ./standing { Places, Standing }
+import ./svg { margin, plot_left, plot_right }
+import ./words
+
+pub const bar_height = 14.0
+
+// A candidate's bar. It's empty while they're in doubt, and pale where a correction ended a
+// stretch.
+pub fn bar(
+  election: Election,
+  candidate: Size,
+  turns: [Turn],
+  color: Str,
+  axis: Axis,
+  top: F64,
+) -> Html {
+  var shapes = svg.rect(plot_left, top, plot_right - plot_left, bar_height, svg.wash)
+  for at, turn in turns {
+    if turn.after == :in_doubt { continue }
+    next = turns.get(at + 1)
+    left = axis.x(turn.time)
+    right = next.map(ending => axis.x(ending.time)) else plot_right
+    var shape = stretch(turn.after, left, top, right - left, color)
+    var tooltip = "{words.when(election, turn.time)} · {words.turn(election, candidate, turn)}"
+    if next is some(ending) {
+      shape = svg.pale(shape)
+      tooltip += " (taken back at {words.when(election, ending.time)})"
+    }
+
+    shapes.add(svg.with_tooltip(tooltip, shape))
+  }
+
+  shapes
+}
+
+// Through fills the bar and out is a thin line along it, so that they differ without color.
+fn stretch(standing: Standing, left: F64, top: F64, width: F64, color: Str) -> Html {
+  match standing {
+    :through => svg.rect(left, top, width, bar_height, color)
+    :out => svg.rect(left, top + bar_height / 2.0 - 2.0, width, 4.0, svg.ink)
+    :in_doubt => ""
+  }
+}
+
+pub fn explanation(places: Places) -> Text {
+  "The runoff has {places.with_commas()} places. Through means winning or reaching the runoff, "
+    + "whatever the outstanding voters do. Out means that neither is possible."
+}
+
+pub fn legend(top: F64) -> Html {
+  var shapes = svg.text(margin, top + 11.0, "The bar under each panel"), x = plot_left
+  for (standing, is_pale, meaning) in [
+    (Standing.through, false, "through"),
+    (Standing.out, false, "out"),
+    (Standing.in_doubt, false, "in doubt"),
+    (Standing.through, true, "through, until a correction"),
+    (Standing.out, true, "out, until a correction"),
+  ] {
+    sample = stretch(standing, x, top, 24.0, svg.ink)
+    shapes.add(svg.rect(x, top, 24.0, bar_height, svg.wash))
+    shapes.add(if is_pale { svg.pale(sample) } else { sample })
+    shapes.add(svg.text(x + 31.0, top + 11.0, meaning))
+    x += 46.0 + svg.Font.small.width(meaning)
+  }
+
+  shapes
+}
+
+// Writes a candidate's standing on the left of their panel, clear of the scale's labels.
+pub fn caption(text: Str, y: F64) -> Html {
+  font = svg.Font.label
+  var room = plot_left - margin - 32.0
+
+  // Two rows are kept about even, or "through" could be left by itself and misread.
+  if font.width(text) > room { room = min(room, 0.64 * font.width(text)) }
+
+  var shapes: Html = ""
+  for at, row in wrapping.at_spaces(text, room, word => font.width(word)) {
+    shapes.add(svg.text(margin, y + 15.0 * F64(at), row, font, svg.ink))
+  }
+
+  svg.with_tooltip(text, shapes)
+}
