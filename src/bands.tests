@@ -13,7 +13,7 @@ fn candidate_in(frame: Frame, night: Night) -> Int {
 
 test "at every minute, each panel shows its own candidate's band and share" (seed: u64) {
   night = Night(seed)
-  picture = picture_of(night)
+  picture = picture_of(night, each(none, 2))
   frames = picture.frames()
   expect frames.size == night.candidates.size
   for probe in picture.probes(night) {

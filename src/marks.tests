@@ -57,7 +57,7 @@ fn ink_for(verdict: Verdict, night: Night, picture: Picture) -> Text {
 
 test "the bar is filled just while a result is certain, and pale if that didn't last" (seed: u64) {
   night = Night(seed)
-  picture = picture_of(night)
+  picture = picture_of(night, each(none, 2))
   turns = night.turns()
   for probe in picture.probes(night) {
     paint = picture.paint_at(picture.label("Result certain"), probe.x)
@@ -75,7 +75,7 @@ fn told(night: Night, turn: Turn) -> Text { "{model.clock(turn.minute)} · {nigh
 
 test "each change has a line through every panel at its minute, and a flag on it" (seed: u64) {
   night = Night(seed)
-  picture = picture_of(night)
+  picture = picture_of(night, each(none, 2))
   turns = night.turns()
   frames = picture.frames()
   lines = picture.shapes.filter(shape => shape.tag == "polyline" and shape.tooltip != "")
@@ -117,7 +117,7 @@ fn expect_lane(picture: Picture, name: Str, symbol: Str, rows: [Row]) {
 
 test "each correction and each impossible report is marked at its minute" (seed: u64) {
   night = Night(seed)
-  picture = picture_of(night)
+  picture = picture_of(night, each(none, 2))
   var corrections = List<Row>()
   for at, row in night.rows {
     is_repeat =

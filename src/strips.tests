@@ -55,7 +55,7 @@ fn legend_of(picture: Picture) -> Map<Text, Text> {
 
 test "at every minute, the legend says of each strip what's true of its region" (seed: u64) {
   night = Night(seed)
-  picture = picture_of(night)
+  picture = picture_of(night, each(none, 2))
   (meanings, probes) = (legend_of(picture), picture.probes(night))
   for region in night.regions() {
     name = picture.label(region)
@@ -68,7 +68,7 @@ test "at every minute, the legend says of each strip what's true of its region" 
 
 test "the strips go by the stations file, and each says how much of it is in" (seed: u64) {
   night = Night(seed)
-  picture = picture_of(night)
+  picture = picture_of(night, each(none, 2))
   names = night.regions().map(region => picture.label(region))
   expect names == names.sorted_by(name => name.y())
   for name in names {
