@@ -1,8 +1,9 @@
 #!/usr/bin/env python3
-# Runs the built program on a national count, and checks its call and its bands against a count
-# made here.
+# Runs the built program on a national count, and checks its call, bands and standings against a
+# count made here.
 import bisect
 import datetime
+import itertools
 import os
 import random
 import subprocess
@@ -31,12 +32,13 @@ with open("stations.csv", "w") as file:
         print(station, f"Region {station % REGIONS}", voters, sep=",", file=file)
 
 
-def run_on(rows):
+def run_on(rows, *options):
     with open("reports.csv", "w") as file:
         print("time", "station", *SUPPORT, sep=",", file=file)
         for second, station, votes in rows:
             print(time_at(second), station, *votes, sep=",", file=file)
-    return subprocess.run([os.environ["PROGRAM"], "stations.csv", "reports.csv"], capture_output=True)
+    command = [os.environ["PROGRAM"], "stations.csv", "reports.csv", *options]
+    return subprocess.run(command, capture_output=True)
 
 
 # The rows are in no order. A station has at most two, and the file is refused until those that
@@ -116,3 +118,31 @@ for candidate, (band, share) in enumerate(zip(bands, shares)):
             nearby = counts[second - blur : second + blur + 1]
             due = [bottom + (top - bottom) * fraction(*count) for count in nearby]
             assert min(due) - PRECISION < drawn < max(due) + PRECISION, (candidate, name, second)
+
+
+# With two places. This tries every pair of rivals, where the program sorts them.
+def standing(candidate, votes, out):
+    own, rivals = votes[candidate], votes[:candidate] + votes[candidate + 1 :]
+    if 2 * max(rivals) > sum(votes) + out or sum(rival > own + out for rival in rivals) >= 2:
+        return "out"
+    gaps = [max(own - rival, 0) for rival in rivals]
+    can_be_caught = any(sum(pair) <= out for pair in itertools.combinations(gaps, 2))
+    can_lose = 2 * (max(rivals) + out) > sum(votes) + out
+    return "in doubt again" if can_be_caught or can_lose else "through"
+
+
+due, standings = [], dict.fromkeys(SUPPORT, "in doubt again")
+for second in sorted(by_second):
+    for candidate, name in enumerate(SUPPORT):
+        before, standings[name] = standings[name], standing(candidate, *counts[second])
+        if standings[name] != before:
+            clock = f"{time_at(second):%H:%M:%S}".removesuffix(":00")
+            cause = "" if before == "in doubt again" else ", after a correction"
+            due.append(f"{clock} {name} is {standings[name]}{cause}")
+
+with_places = run_on(rows, "--places", "2")
+assert with_places.returncode == 0, with_places.stderr
+calls = [line for line in ran.stderr.decode().splitlines() if line[0].isdigit()]
+story = [line for line in with_places.stderr.decode().splitlines() if line[0].isdigit()]
+assert [line for line in story if line in calls] == calls, story
+assert [line for line in story if line not in calls] == due and len(due) >= len(SUPPORT), story
