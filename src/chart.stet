@@ -8,7 +8,7 @@ import ./marks
 import ./places
 import ./race { Race }
 import ./strips
-import ./svg { margin, page_width, plot_left, px }
+import ./svg { margin, page_width, plot_left, plot_right, px }
 import ./timeline { Timeline }
 import ./words
 
@@ -19,7 +19,8 @@ pub fn chart(election: Election, timeline: Timeline, race: Race? = none) -> Text
   var page = Page {}
   page.paragraph(words.headline(election, changes), :title, svg.ink)
   if race is some(known) and words.lineup(election, tally, known) is some(line) {
-    page.paragraph(line, :name, svg.ink)
+    // Names in bold can be wider than their estimate, so this line wraps early.
+    page.paragraph(line, :name, svg.ink, right: plot_right)
   }
 
   page.paragraph(words.reason(election, tally), :body, svg.ink)
@@ -78,8 +79,14 @@ fn Page.add(edit self, take shape: Html, height: F64) {
   @y += height
 }
 
-fn Page.paragraph(edit self, text: Str, font: svg.Font, color: Str) {
-  for row in wrapping.at_spaces(text, page_width - 2.0 * margin, word => font.width(word)) {
+fn Page.paragraph(
+  edit self,
+  text: Str,
+  font: svg.Font,
+  color: Str,
+  right: F64 = page_width - margin,
+) {
+  for row in wrapping.at_spaces(text, right - margin, word => font.width(word)) {
     @add(svg.text(margin, @y + 1.2 * F64(font.size), row, font, color), 1.55 * F64(font.size))
   }
 }

@@ -1,5 +1,5 @@
 import ./model { Night, last_minute }
-import ./picture { Patch, Spot, picture_of }
+import ./picture { Patch, Picture, Spot, picture_of }
 import ./samples { Phoned, election_with, report, tiny_election }
 import ./timeline { replay }
 
@@ -169,4 +169,20 @@ test "no label or panel is painted over, and every label stands out" (seed: u64)
       patches.push(patch)
     }
   }
+}
+
+test "a long list of contenders wraps, with room to spare" {
+  names: List<Text> = List.filled_by(16, at => "Mohammed Hammond {at}")
+  tie = election_with([100], [])
+  election = Election {
+    ..tie,
+    candidates: names,
+    reports: [report(0, 0, List.filled(16, Size(6)))],
+  }
+
+  timeline = replay(election)
+  lines = Picture(chart(election, timeline, Race(timeline, 2))).texts()
+  rows = lines[1..4].map(line => line.text)
+  expect rows.join(" ") == "Contending: {names.join(", ")}."
+  expect rows.all(row => margin + 1.1 * svg.Font.name.width(row) < page_width)
 }
