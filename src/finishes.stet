@@ -1,0 +1,303 @@
+// What through and out mean, judged against every way that the count can finish, and the lemmas
+// that bring that down to a few sums. None of this is built into the program.
+import ./tally { Tally }
+
+// A finish has each candidate's final votes. Each missing voter casts one vote or none.
+pub spec fn is_finish(tally: Tally, finish: [Int]) -> Bool {
+  finish.size == tally.votes.size
+    and (every each, votes in tally.votes { finish[each] >= votes })
+    and finish.sum() <= tally.votes.sum() + tally.outstanding
+}
+
+pub spec fn wins(finish: [Int], candidate: Int) -> Bool {
+  0 <= candidate < finish.size and 2 * finish[candidate] > finish.sum()
+}
+
+pub spec fn gets_through(finish: [Int], places: Int, candidate: Int) -> Bool {
+  own = finish.get(candidate) else return false
+  wins(finish, candidate)
+    or ((every each in 0..finish.size { not wins(finish, each) })
+      and finish.without(candidate).count(rival => rival >= own) < places)
+}
+
+pub spec fn is_knocked_out(finish: [Int], places: Int, candidate: Int) -> Bool {
+  own = finish.get(candidate) else return false
+  (any rival in 0..finish.size { rival != candidate and wins(finish, rival) })
+    or finish.without(candidate).count(rival => rival > own) >= places
+}
+
+pub spec fn is_through(tally: Tally, places: Int, candidate: Int) -> Bool {
+  every finish: List<Int> {
+    if is_finish(tally, finish) { gets_through(finish, places, candidate) }
+  }
+}
+
+pub spec fn is_out(tally: Tally, places: Int, candidate: Int) -> Bool {
+  every finish: List<Int> {
+    if is_finish(tally, finish) { is_knocked_out(finish, places, candidate) }
+  }
+}
+
+// The finish in which every missing voter picks `favorite`.
+spec fn sweep(tally: Tally, favorite: Int) -> [Int] {
+  require 0 <= favorite < tally.votes.size
+  claim is_finish(tally, result) and result.sum() == tally.votes.sum() + tally.outstanding
+  claim every each, votes in tally.votes {
+    result[each] == if each == favorite { votes + tally.outstanding } else { votes }
+  }
+
+  tally.votes
+    .map(votes => Int(votes))
+    .with_item_at(favorite, tally.votes[favorite] + tally.outstanding)
+}
+
+// No finish gives a candidate more, or a rival less, than their own sweep.
+pub proof fn when_out(tally: Tally, places: Int, candidate: Size) {
+  require candidate < tally.votes.size
+
+  spec best = tally.votes[candidate] + tally.outstanding
+  spec total = tally.votes.sum() + tally.outstanding
+  spec is_beaten = any rival in 0..tally.votes.size {
+    rival != candidate and 2 * tally.votes[rival] > total
+  }
+
+  spec is_outrun = tally.votes.count(votes => votes > best) >= places
+  claim is_out(tally, places, candidate) == (is_beaten or is_outrun)
+
+  spec swept = sweep(tally, candidate)
+  prove swept.count(votes => votes > best) == tally.votes.count(votes => votes > best)
+  prove is_knocked_out(swept, places, candidate) == (is_beaten or is_outrun)
+  prove every finish: List<Int> {
+    if is_finish(tally, finish) and (is_beaten or is_outrun) {
+      is_knocked_out(finish, places, candidate)
+    }
+  } by {
+    if is_finish(tally, finish) {
+      nobody_loses_votes(tally.votes, finish, best, finish[candidate])
+    }
+  }
+}
+
+proof fn nobody_loses_votes(votes: [Size], finish: [Int], high: Int, low: Int) {
+  require finish.size == votes.size, every each, so_far in votes { finish[each] >= so_far }
+  claim finish.sum() >= votes.sum()
+  claim every each, so_far in votes { finish[each] - so_far <= finish.sum() - votes.sum() }
+  claim if low <= high {
+    finish.count(each => each > low) >= votes.count(each => each > high)
+  }
+
+  if votes.size > 0 {
+    nobody_loses_votes(votes[..votes.size - 1], finish[..votes.size - 1], high, low)
+  }
+}
+
+pub spec fn gap(own: Int, rival: Int) -> Int { max(own - rival, 0) }
+
+// How many fewer votes it takes to reach `own` from `votes` than from `cutoff`.
+spec fn head_start(votes: Int, cutoff: Int, own: Int) -> Int {
+  gap(own, cutoff) - gap(own, max(votes, cutoff))
+}
+
+// The votes that it takes for `size` candidates to reach `own`, if the last of them has `cutoff`.
+// Unlike a sum over the leaders, this doesn't depend on the order of `votes`.
+spec fn cost(votes: [Size], own: Int, cutoff: Int, size: Int) -> Int {
+  size * gap(own, cutoff) - votes.sum(each => head_start(each, cutoff, own))
+}
+
+proof fn no_finish_is_cheaper(votes: [Size], finish: [Int], own: Int, cutoff: Int) {
+  require finish.size == votes.size, every each, so_far in votes { finish[each] >= so_far }
+  claim finish.sum() - votes.sum() >= cost(votes, own, cutoff, finish.count(each => each >= own))
+
+  if votes.size > 0 {
+    no_finish_is_cheaper(votes[..votes.size - 1], finish[..votes.size - 1], own, cutoff)
+  }
+}
+
+// The finish in which those above `cutoff`, and `ties` of those who have just that, reach `own`.
+spec fn catch_up(votes: [Size], own: Size, cutoff: Int, ties: Int) -> [Int] {
+  claim result.size == votes.size
+  claim every each, so_far in votes { so_far <= result[each] <= max(so_far, own) }
+
+  last = votes.last() else return []
+  is_tie = last == cutoff and ties > 0
+  catch_up(votes[..votes.size - 1], own, cutoff, if is_tie { ties - 1 } else { ties })
+    + [if is_tie or last > cutoff { max(last, own) } else { last }]
+}
+
+proof fn catching_up_costs_no_more(votes: [Size], own: Size, cutoff: Int, ties: Int) {
+  require 0 <= ties <= votes.count(each => each == cutoff)
+
+  spec finish = catch_up(votes, own, cutoff, ties)
+  spec size = votes.count(each => each > cutoff) + ties
+  claim finish.count(each => each >= own) >= size
+  claim finish.sum() - votes.sum() == cost(votes, own, cutoff, size)
+
+  if votes.last() is some(last) {
+    catching_up_costs_no_more(
+      votes[..votes.size - 1],
+      own,
+      cutoff,
+      if last == cutoff and ties > 0 { ties - 1 } else { ties },
+    )
+  }
+}
+
+pub spec fn is_ranking(ranked: [Size], votes: [Size]) -> Bool {
+  ranked.size == votes.size and is_permutation(ranked, votes) and every high in 0..ranked.size {
+    every low in 0..high { ranked[low] <= ranked[high] }
+  }
+}
+
+pub proof fn count_by_rank(ranked: [Size], votes: [Size], size: Int, level: Int) {
+  require is_ranking(ranked, votes), 1 <= size <= ranked.size
+  claim (votes.count(each => each > level) >= size) == (ranked[ranked.size - size] > level)
+
+  prove votes.count(each => each > level) == ranked.count(each => each > level)
+
+  spec at = ranked.size - size
+  if ranked[at] > level {
+    prove ranked == ranked[..at] + ranked[at..]
+    prove ranked[at..].count(each => each > level) == size
+  } else {
+    prove ranked == ranked[..at + 1] + ranked[at + 1..]
+    prove ranked[..at + 1].count(each => each > level) == 0
+  }
+}
+
+proof fn cost_by_rank(ranked: [Size], votes: [Size], own: Int, size: Int) {
+  require is_ranking(ranked, votes), 1 <= size <= ranked.size
+
+  spec at = ranked.size - size
+  spec cutoff = ranked[at]
+  claim cost(votes, own, cutoff, size) == ranked[at..].sum(each => gap(own, each))
+
+  permutation_sum(ranked, votes, each => head_start(each, cutoff, own))
+  prove ranked == ranked[..at] + ranked[at..]
+  prove ranked[..at].sum(each => head_start(each, cutoff, own)) == 0
+  cost_of_all(ranked[at..], own, cutoff)
+}
+
+proof fn cost_of_all(leaders: [Size], own: Int, cutoff: Int) {
+  require every each in leaders { each >= cutoff }
+  claim cost(leaders, own, cutoff, leaders.size) == leaders.sum(each => gap(own, each))
+
+  if leaders.size > 0 { cost_of_all(leaders[..leaders.size - 1], own, cutoff) }
+}
+
+pub spec fn rival_can_win(tally: Tally, candidate: Int) -> Bool {
+  any rival in 0..tally.votes.size {
+    rival != candidate and 2 * tally.votes[rival] + tally.outstanding > tally.votes.sum()
+  }
+}
+
+pub spec fn can_catch(ranked: [Size], outstanding: Int, places: Int, own: Int) -> Bool {
+  0 <= places < ranked.size
+    and ranked[ranked.size - places - 1..].sum(each => gap(own, each)) <= outstanding
+}
+
+proof fn no_finish_upsets(
+  tally: Tally,
+  ranked: [Size],
+  places: Int,
+  candidate: Size,
+  finish: [Int],
+) {
+  require candidate < tally.votes.size,
+    places >= 1,
+    is_ranking(ranked, tally.votes),
+    is_finish(tally, finish)
+  require not rival_can_win(tally, candidate)
+  require not can_catch(ranked, tally.outstanding, places, tally.votes[candidate])
+  claim gets_through(finish, places, candidate)
+
+  spec own = tally.votes[candidate]
+  nobody_loses_votes(tally.votes, finish, 0, 0)
+  prove every rival in 0..finish.size { rival == candidate or not wins(finish, rival) }
+  if places < ranked.size {
+    spec cutoff = ranked[ranked.size - places - 1]
+    cost_by_rank(ranked, tally.votes, own, places + 1)
+    no_finish_is_cheaper(tally.votes, finish, own, cutoff)
+    prove finish.count(each => each >= own) <= places
+    prove finish.count(each => each >= finish[candidate]) <= places
+  }
+}
+
+proof fn a_rival_denies_a_win(rivals: [Int], own: Int) {
+  require every each in rivals { each >= 0 }
+  claim rivals.sum() >= 0
+  claim if rivals.count(each => each >= own) > 0 { rivals.sum() >= own }
+
+  if rivals.size > 0 { a_rival_denies_a_win(rivals[..rivals.size - 1], own) }
+}
+
+proof fn catching_up_upsets(tally: Tally, ranked: [Size], places: Int, candidate: Size) {
+  require candidate < tally.votes.size, places >= 1, is_ranking(ranked, tally.votes)
+  require can_catch(ranked, tally.outstanding, places, tally.votes[candidate])
+  claim not is_through(tally, places, candidate)
+
+  spec own = tally.votes[candidate]
+  spec cutoff = ranked[ranked.size - places - 1]
+  spec ties = places + 1 - tally.votes.count(each => each > cutoff)
+  spec finish = catch_up(tally.votes, own, cutoff, ties)
+  count_by_rank(ranked, tally.votes, places + 1, cutoff)
+  count_by_rank(ranked, tally.votes, places + 1, cutoff - 1)
+  prove tally.votes.count(each => each > cutoff - 1)
+    == tally.votes.count(each => each > cutoff) + tally.votes.count(each => each == cutoff)
+  cost_by_rank(ranked, tally.votes, own, places + 1)
+  catching_up_costs_no_more(tally.votes, own, cutoff, ties)
+  prove is_finish(tally, finish)
+  prove finish.without(candidate).count(each => each >= own) >= places
+  a_rival_denies_a_win(finish.without(candidate), own)
+  prove not gets_through(finish, places, candidate)
+}
+
+pub proof fn when_through(tally: Tally, ranked: [Size], places: Int, candidate: Size) {
+  require candidate < tally.votes.size, places >= 1, is_ranking(ranked, tally.votes)
+
+  spec can_be_caught = can_catch(ranked, tally.outstanding, places, tally.votes[candidate])
+  claim is_through(tally, places, candidate)
+    == not (rival_can_win(tally, candidate) or can_be_caught)
+
+  if can_be_caught {
+    catching_up_upsets(tally, ranked, places, candidate)
+  } else if rival_can_win(tally, candidate) {
+    prove any rival in 0..tally.votes.size {
+      not gets_through(sweep(tally, rival), places, candidate)
+    }
+  } else {
+    prove every finish: List<Int> {
+      if is_finish(tally, finish) { gets_through(finish, places, candidate) }
+    } by {
+      if is_finish(tally, finish) { no_finish_upsets(tally, ranked, places, candidate, finish) }
+    }
+  }
+}
+
+pub proof fn nobody_is_through_and_out(tally: Tally, places: Int, candidate: Size) {
+  require candidate < tally.votes.size, places >= 1
+  claim not (is_through(tally, places, candidate) and is_out(tally, places, candidate))
+
+  spec finish = sweep(tally, candidate)
+  spec rivals = finish.without(candidate)
+  a_rival_denies_a_win(rivals, finish[candidate])
+  prove rivals.count(rival => rival > finish[candidate])
+    <= rivals.count(rival => rival >= finish[candidate])
+  prove not (gets_through(finish, places, candidate) and is_knocked_out(finish, places, candidate))
+}
+
+pub proof fn best_rival_by_rank(ranked: [Size], votes: [Size], candidate: Size) {
+  require is_ranking(ranked, votes), votes.size >= 2, candidate < votes.size
+
+  spec most = ranked[ranked.size - 1]
+  spec best = if votes[candidate] == most { ranked[ranked.size - 2] } else { most }
+  claim every rival, each in votes { rival == candidate or each <= best }
+  claim any rival in 0..votes.size { rival != candidate and votes[rival] >= best }
+
+  count_by_rank(ranked, votes, 1, most)
+  spec size = if votes[candidate] == most { 2 } else { 1 }
+  count_by_rank(ranked, votes, size, best)
+  count_by_rank(ranked, votes, size, best - 1)
+  spec rivals = votes.without(candidate)
+  prove rivals.count(each => each > best) == 0
+  prove rivals.count(each => each > best - 1) > 0
+}
