@@ -38,6 +38,17 @@ pub spec fn is_out(tally: Tally, places: Int, candidate: Int) -> Bool {
   }
 }
 
+// Whether `more` votes would put a candidate through, whatever the other missing voters do.
+pub spec fn is_enough(tally: Tally, places: Int, candidate: Size, more: Int) -> Bool {
+  require candidate < tally.votes.size
+
+  every finish: List<Int> {
+    if is_finish(tally, finish) and finish[candidate] >= tally.votes[candidate] + more {
+      gets_through(finish, places, candidate)
+    }
+  }
+}
+
 // The finish in which every missing voter picks `favorite`.
 spec fn sweep(tally: Tally, favorite: Int) -> [Int] {
   require 0 <= favorite < tally.votes.size
@@ -300,4 +311,15 @@ pub proof fn best_rival_by_rank(ranked: [Size], votes: [Size], candidate: Size) 
   spec rivals = votes.without(candidate)
   prove rivals.count(each => each > best) == 0
   prove rivals.count(each => each > best - 1) > 0
+}
+
+pub proof fn no_votes_settle_nothing(tally: Tally, places: Int, candidate: Size) {
+  require candidate < tally.votes.size, places >= 1
+  require tally.outstanding > 0, every votes in tally.votes { votes == 0 }
+  claim not is_through(tally, places, candidate) and not is_out(tally, places, candidate)
+
+  when_out(tally, places, candidate)
+  spec rival = if candidate == 0 { 1 } else { 0 }
+  prove wins(sweep(tally, rival), rival)
+  prove not gets_through(sweep(tally, rival), places, candidate)
 }

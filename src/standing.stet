@@ -1,6 +1,6 @@
 // Who is certain to win or reach the runoff, and who is certain not to. It's all decided in whole
 // votes, and a tie is never broken.
-import ./finishes { can_catch, gap, is_out, is_ranking, is_through }
+import ./finishes { can_catch, gap, is_enough, is_out, is_ranking, is_through }
 import ./tally { Tally }
 
 // The number of places in the runoff.
@@ -26,10 +26,17 @@ pub fn standings(tally: Tally, places: Places) -> List<Standing> {
 // do, or none if all of them wouldn't be enough.
 pub fn votes_needed(tally: Tally, places: Places, candidate: Size) -> Size? {
   require candidate < tally.votes.size
+  claim if result is some(fewest) { fewest <= tally.outstanding }
+  claim every more in 0..=tally.outstanding {
+    is_enough(tally, places, candidate, more) == (result is some(fewest) and fewest <= more)
+  }
 
   if not is_through_with(tally, places, candidate, tally.outstanding) { return none }
   var low: Size = 0, enough = tally.outstanding
   while low < enough {
+    invariant low <= enough <= tally.outstanding and is_enough(tally, places, candidate, enough)
+    invariant low == 0 or not is_enough(tally, places, candidate, low - 1)
+
     middle = (low + enough) / 2
     if is_through_with(tally, places, candidate, middle) {
       enough = middle
@@ -43,6 +50,9 @@ pub fn votes_needed(tally: Tally, places: Places, candidate: Size) -> Size? {
 
 // Whether a candidate would be through if `more` of the missing voters had voted for them.
 fn is_through_with(tally: Tally, places: Places, candidate: Size, more: Size) -> Bool {
+  require candidate < tally.votes.size
+  claim result == is_enough(tally, places, candidate, more)
+
   var after = copy tally
   after.votes[candidate] += more
   after.outstanding -= more

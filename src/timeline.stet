@@ -197,7 +197,7 @@ spec fn change_at(steps: [Step], at: Int) -> Change? {
 }
 
 // Whether the chart's row of corrections has one at `time`.
-spec fn has_one_at(corrections: [Report], time: Moment) -> Bool {
+pub spec fn has_one_at(corrections: [Report], time: Moment) -> Bool {
   any correction in corrections { correction.time == time }
 }
 
