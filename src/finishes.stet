@@ -76,29 +76,21 @@ pub proof fn when_out(tally: Tally, places: Int, candidate: Size) {
   claim is_out(tally, places, candidate) == (is_beaten or is_outrun)
 
   spec swept = sweep(tally, candidate)
-  prove swept.count(votes => votes > best) == tally.votes.count(votes => votes > best)
   prove is_knocked_out(swept, places, candidate) == (is_beaten or is_outrun)
   prove every finish: List<Int> {
     if is_finish(tally, finish) and (is_beaten or is_outrun) {
       is_knocked_out(finish, places, candidate)
     }
-  } by {
-    if is_finish(tally, finish) {
-      nobody_loses_votes(tally.votes, finish, best, finish[candidate])
-    }
   }
 }
 
-proof fn nobody_loses_votes(votes: [Size], finish: [Int], high: Int, low: Int) {
+proof fn nobody_loses_votes(votes: [Size], finish: [Int]) {
   require finish.size == votes.size, every each, so_far in votes { finish[each] >= so_far }
   claim finish.sum() >= votes.sum()
   claim every each, so_far in votes { finish[each] - so_far <= finish.sum() - votes.sum() }
-  claim if low <= high {
-    finish.count(each => each > low) >= votes.count(each => each > high)
-  }
 
   if votes.size > 0 {
-    nobody_loses_votes(votes[..votes.size - 1], finish[..votes.size - 1], high, low)
+    nobody_loses_votes(votes[..votes.size - 1], finish[..votes.size - 1])
   }
 }
 
@@ -167,11 +159,9 @@ pub proof fn count_by_rank(ranked: [Size], votes: [Size], size: Int, level: Int)
 
   spec at = ranked.size - size
   if ranked[at] > level {
-    prove ranked == ranked[..at] + ranked[at..]
     prove ranked[at..].count(each => each > level) == size
   } else {
     prove ranked == ranked[..at + 1] + ranked[at + 1..]
-    prove ranked[..at + 1].count(each => each > level) == 0
   }
 }
 
@@ -182,8 +172,6 @@ proof fn cost_by_rank(ranked: [Size], votes: [Size], own: Int, size: Int) {
   spec cutoff = ranked[at]
   claim cost(votes, own, cutoff, size) == ranked[at..].sum(each => gap(own, each))
 
-  permutation_sum(ranked, votes, each => head_start(each, cutoff, own))
-  prove ranked == ranked[..at] + ranked[at..]
   prove ranked[..at].sum(each => head_start(each, cutoff, own)) == 0
   cost_of_all(ranked[at..], own, cutoff)
 }
@@ -201,6 +189,7 @@ pub spec fn rival_can_win(tally: Tally, candidate: Int) -> Bool {
   }
 }
 
+// Whether the missing voters can close the gaps of the leading rivals, as in `Field.can_be_caught`.
 pub spec fn can_catch(ranked: [Size], outstanding: Int, places: Int, own: Int) -> Bool {
   0 <= places < ranked.size
     and ranked[ranked.size - places - 1..].sum(each => gap(own, each)) <= outstanding
@@ -222,8 +211,7 @@ proof fn no_finish_upsets(
   claim gets_through(finish, places, candidate)
 
   spec own = tally.votes[candidate]
-  nobody_loses_votes(tally.votes, finish, 0, 0)
-  prove every rival in 0..finish.size { rival == candidate or not wins(finish, rival) }
+  nobody_loses_votes(tally.votes, finish)
   if places < ranked.size {
     spec cutoff = ranked[ranked.size - places - 1]
     cost_by_rank(ranked, tally.votes, own, places + 1)
@@ -252,16 +240,14 @@ proof fn catching_up_upsets(tally: Tally, ranked: [Size], places: Int, candidate
   spec finish = catch_up(tally.votes, own, cutoff, ties)
   count_by_rank(ranked, tally.votes, places + 1, cutoff)
   count_by_rank(ranked, tally.votes, places + 1, cutoff - 1)
-  prove tally.votes.count(each => each > cutoff - 1)
-    == tally.votes.count(each => each > cutoff) + tally.votes.count(each => each == cutoff)
   cost_by_rank(ranked, tally.votes, own, places + 1)
   catching_up_costs_no_more(tally.votes, own, cutoff, ties)
-  prove is_finish(tally, finish)
   prove finish.without(candidate).count(each => each >= own) >= places
   a_rival_denies_a_win(finish.without(candidate), own)
   prove not gets_through(finish, places, candidate)
 }
 
+// A rival's sweep and `catch_up` are the two finishes that can stop a candidate, if any can.
 pub proof fn when_through(tally: Tally, ranked: [Size], places: Int, candidate: Size) {
   require candidate < tally.votes.size, places >= 1, is_ranking(ranked, tally.votes)
 
@@ -289,10 +275,6 @@ pub proof fn nobody_is_through_and_out(tally: Tally, places: Int, candidate: Siz
   claim not (is_through(tally, places, candidate) and is_out(tally, places, candidate))
 
   spec finish = sweep(tally, candidate)
-  spec rivals = finish.without(candidate)
-  a_rival_denies_a_win(rivals, finish[candidate])
-  prove rivals.count(rival => rival > finish[candidate])
-    <= rivals.count(rival => rival >= finish[candidate])
   prove not (gets_through(finish, places, candidate) and is_knocked_out(finish, places, candidate))
 }
 
@@ -303,14 +285,6 @@ pub proof fn best_rival_by_rank(ranked: [Size], votes: [Size], candidate: Size) 
   spec best = if votes[candidate] == most { ranked[ranked.size - 2] } else { most }
   claim every rival, each in votes { rival == candidate or each <= best }
   claim any rival in 0..votes.size { rival != candidate and votes[rival] >= best }
-
-  count_by_rank(ranked, votes, 1, most)
-  spec size = if votes[candidate] == most { 2 } else { 1 }
-  count_by_rank(ranked, votes, size, best)
-  count_by_rank(ranked, votes, size, best - 1)
-  spec rivals = votes.without(candidate)
-  prove rivals.count(each => each > best) == 0
-  prove rivals.count(each => each > best - 1) > 0
 }
 
 pub proof fn no_votes_settle_nothing(tally: Tally, places: Int, candidate: Size) {
@@ -318,8 +292,6 @@ pub proof fn no_votes_settle_nothing(tally: Tally, places: Int, candidate: Size)
   require tally.outstanding > 0, every votes in tally.votes { votes == 0 }
   claim not is_through(tally, places, candidate) and not is_out(tally, places, candidate)
 
-  when_out(tally, places, candidate)
   spec rival = if candidate == 0 { 1 } else { 0 }
   prove wins(sweep(tally, rival), rival)
-  prove not gets_through(sweep(tally, rival), places, candidate)
 }

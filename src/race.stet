@@ -59,7 +59,7 @@ spec fn is_chain(turns: [Turn]) -> Bool {
   }
 }
 
-// Whether the turn comes at a step, and starts from the standing at the step before.
+// A turn away from through or out has to match the standings at two neighboring steps.
 spec fn is_at_a_step(turn: Turn, steps: [Step], places: Int, candidate: Int) -> Bool {
   turn.before == :in_doubt or any at in 1..steps.size {
     steps[at].time == turn.time
@@ -68,6 +68,7 @@ spec fn is_at_a_step(turn: Turn, steps: [Step], places: Int, candidate: Int) -> 
   }
 }
 
+// Whether the turns give a candidate's right standing at every moment of these steps.
 spec fn follows(turns: [Turn], steps: [Step], places: Int, candidate: Int) -> Bool {
   is_chain(turns)
     and (if turns.last() is some(last) { steps.last() is some(step) and last.time <= step.time })

@@ -34,6 +34,7 @@ pub fn votes_needed(tally: Tally, places: Places, candidate: Size) -> Size? {
   if not is_through_with(tally, places, candidate, tally.outstanding) { return none }
   var low: Size = 0, enough = tally.outstanding
   while low < enough {
+    // More votes never hurt, so the fewest that will do is from `low` to `enough`.
     invariant low <= enough <= tally.outstanding and is_enough(tally, places, candidate, enough)
     invariant low == 0 or not is_enough(tally, places, candidate, low - 1)
 
