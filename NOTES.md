@@ -67,5 +67,6 @@
   candidates are listed in words, they're in the order of the columns.
 - The widths of names are estimates, so a long one can run into the plot, and a flag is cut at about
   150 characters. The tooltips have the whole text.
+- A stretch of a standing's bar is drawn to scale, so a very short one may be too narrow to see.
 - It's meant for up to a few hundred regions. Memory grows with the regions times the report times.
 - `--out` refuses to overwrite either input file.

@@ -8,9 +8,25 @@ are underrepresented so far.
     stet build
     tmp/main demo/stations.csv demo/win.csv --out tmp/win.svg
     tmp/main demo/stations.csv demo/runoff.csv > tmp/runoff.svg
+    tmp/main demo/stations.csv demo/runoff.csv --places 2 --out tmp/places.svg
 
 A summary goes to standard error, and names the stations that need a call back. In a browser, hover
 over a correction to see its station.
+
+## Who goes through
+`--places N` gives the number of places in the runoff, 2 or more. Each candidate then has a standing:
+
+- **Through:** in every possible finish they win, or else nobody wins and fewer than N rivals have as
+  many votes or more.
+- **Out:** in every possible finish a rival wins, or at least N rivals have more votes.
+- **In doubt:** anything else. A tie is never broken.
+
+The summary has a line for each change of standing. While a runoff is certain, a line under the
+headline says who is in it and who is contending. Each candidate's line, and their panel, says since
+when they've been through or out, or else how many more votes would put them through.
+
+The bar under each panel is full while the candidate is through, and a thin line while they're out.
+It's pale where a correction took that back. Hover over it for the times.
 
 ## The two files
 Both are CSV in UTF-8. The stations file lists every station, even those that haven't reported:
@@ -70,9 +86,15 @@ It's 2 for a wrong command line or an unreadable file, and 3 if the chart can't 
 - At every moment, a region is given a shade exactly when it has a smaller part of the counted
   stations' voters than of all voters. The darker shades begin under 80% and under half of its
   share (src/regions.stet).
+- With `--places`, at every moment a candidate is through, or out, exactly when that holds in every
+  possible finish (src/finishes.stet, src/standing.stet, src/race.stet). Everyone starts in doubt,
+  as long as the election has a voter.
+- A change away from through or out has a correction at the same time (src/race.stet).
+- The votes that a candidate needs are the fewest that put them through whatever the other voters
+  do, and there's no such number exactly when all of them wouldn't be enough (src/standing.stet).
 
-The proofs start after the files are read, and stop at those totals, lists and shades. They say
-nothing about a run that crashes.
+The proofs start after the files are read, and stop at those totals, lists, shades and standings.
+They say nothing about a run that crashes.
 
 **Only tested:** reading the files, turning the results into shapes, colors, percentages and words,
 and that nothing crashes.
@@ -87,8 +109,10 @@ and that nothing crashes.
 - The SVG for those files is read back by its own axes and legend (src/picture.tests). Just before
   and after each minute, every band, share, strip and the "Result certain" bar has to agree with the
   model, to 0.15 of a pixel. So do the headings, the figures, and the flags and marks.
-- A count of 100,000 stations, which takes under a second, has its call, bands and shares checked
-  (test/national.py).
+- With `--places`, the summary has to match that model too, and so do the bars, their tooltips and
+  the chart's words (src/places.tests). The calls, bands and strips pass the same checks as without.
+- A count of 100,000 stations, which takes under a second, has its call, bands, shares and standings
+  checked (test/national.py).
 
 No test renders the SVG. One checks that no rectangle covers a panel or the spot where a label is
 placed, and that labels stand out from their background. None would notice text that's too wide.
