@@ -1,9 +1,11 @@
 # Notes
 
 ## Open questions
-- **Should Unicode's other spaces match a space too?** A tab and the ordinary no-break space
-  (U+00A0) do. The rest, such as the narrow no-break space (U+202F), don't, since everything else
-  has to stay as it was. So one of those inside a name can still split a region.
+- **Is it right to keep a repeat that takes a station back to earlier figures?** Say that Mill
+  reports 58 for Ana, then 85, and then 58 again. The ticket on repeats would ignore the third
+  report. But Mill would then count with 85, and Ana could be called the winner on figures that were
+  taken back. That breaks rules 1 and 4, so the report is kept, as a correction. The cost is that a
+  volunteer who phones in stale figures still undoes a correction.
 
 ## Rules that must always hold
 1. A win or a runoff is never called while the voters at the missing stations could overturn it,
@@ -23,6 +25,8 @@
     make that untrue, even by one vote.
 11. Only a correction can take a standing back.
 12. `--places` changes no call, band or strip.
+13. A report that's ignored leaves no trace in the chart.
+14. A file with no repeats has no report ignored, and no line about them in its summary.
 
 ## Other rules
 - A win is more than half of the valid votes. Anything else is a runoff, even exactly half or an
@@ -31,10 +35,19 @@
   outstanding again.
 - Reports with the same time take effect together, so there's no call between them. If two are from
   one station, the lower row counts.
+- A report is a repeat if its station has already reported the same votes and the same number
+  spoiled, whatever its time and note. "Already" goes by time, and at one time by the order of the
+  rows.
+- A repeat is ignored, unless it takes its station back: it has the figures of the station's lowest
+  row for that time, and the station's last report that wasn't ignored has others. Then it's a
+  correction like any other, even if only `spoiled` differs, or both have more votes than voters.
+- If any reports were ignored, the summary's last line says how many.
+- A repeat is checked for mistakes like any row, so it can be misdated, or show that another is.
 - The refusal for a misdated row names the first such row, and the latest-dated one above it for its
   station. If the file has another mistake too, that one is given instead.
 - A time may have a fraction of a second. It counts, and is shown, to the millisecond.
-- A time is shown with its day if the reports span 24 hours, and its year if they span 365 days.
+- A time is shown with its day if the reports that aren't ignored span 24 hours, and its year if
+  they span 365 days.
 - Names and headings match whatever their case and the spaces around them, and a run of spaces,
   tabs and no-break spaces counts as one space. Two stations or two headings that match are refused
   as duplicates.

@@ -64,6 +64,8 @@ It's 2 for a wrong command line or an unreadable file, and 3 if the chart can't 
 - A time that's wrong by a few hours, or wrong on a station's only row, isn't noticed.
 - In a file that's newest first, a correction with the same time as its report loses.
 - A heading outside the list above, such as `sum`, is taken for a candidate.
+- Only a tab and the ordinary no-break space match a space. Unicode's other spaces, such as the
+  narrow no-break space, don't, so one of those inside a name can split a region.
 - Stray quotes can still hide a row that also lacks a cell.
 
 ## How sure it is
