@@ -126,7 +126,7 @@ test "both time axes give the date at their start, and again at midnight" {
   picture = picture_of(Night {
     candidates: ["Ana", "Bo"],
     stations: [model.Place { region: "North", registered: 1 }],
-    rows: [row, model.Row { ..row, minute: 5 }],
+    rows: [row, model.Row { ..row, minute: 5, votes: [1, 0] }],
   })
 
   for (date, minute) in [("8 Nov 2026", 1), ("9 Nov 2026", 4)] {

@@ -6,6 +6,7 @@ import ./chart { chart }
 import ./election { Election }
 import ./input
 import ./race { Race }
+import ./repeats { without_repeats }
 import ./standing { Places }
 import ./summary { summary }
 import ./timeline { replay }
@@ -52,14 +53,16 @@ fn write_chart(options: Options, picture: Str) {
 }
 
 fn run(options: Options) {
-  election = read_election(options)
+  phoned_in = read_election(options)
+  election = without_repeats(phoned_in)
   timeline = replay(election)
   race = options.places.map(places => Race(timeline, places))
   write_chart(options, chart(election, timeline, race)) catch io.Error(e) {
     fail Failure { exit_code: 3, message: "the chart wasn't written: {e}" }
   }
 
-  io.print_error(summary(election, timeline, race))
+  ignored = phoned_in.reports.size - election.reports.size
+  io.print_error(summary(election, timeline, race, ignored))
 }
 
 fn main() -> u8 {

@@ -87,6 +87,12 @@ fn expected_summary(night: Night, places: Int? = none) -> Text {
     }
   }
 
+  match night.rows.size - night.without_ignored_rows().rows.size {
+    0 => {}
+    1 => lines.push("1 repeated report ignored")
+    ignored => lines.push("{ignored} repeated reports ignored")
+  }
+
   lines.join("\n") + "\n"
 }
 
@@ -553,5 +559,183 @@ test "there may be more places than candidates" with scenarios {
   with_tool(() => {
     ran = run_command("stations reports --places {each(4, Int.max_value())}")
     expect ran.stderr.contains("since 21:00\nIn the runoff: Ana, Bo, Cy.\n")
+  })
+}
+
+// Returns the summary of a count at Mill and Quay.
+fn summary_of(reports: Str) -> Text {
+  ran = redraw(reports)
+  expect ran.exit_code == 0
+  ran.stderr.trim_end()
+}
+
+test "a repeat's time and note needn't match, and it doesn't bring in the day" with scenarios {
+  reports = each(
+    """
+      time,station,Ana,Bo,spoiled,note
+      2026-11-08 20:05,Mill,85,10,,
+      2026-11-08 20:20,mill,85,10,0,did you get that?
+      """,
+    "time,station,Ana,Bo\n2026-11-08 20:05,Mill,85,10\n2026-11-09 21:00,Mill,85,10",
+  )
+  with_tool(() => {
+    expect summary_of(reports) == """
+      20:05 Ana is certain to win
+      Ana is certain to win, since 20:05
+        Ana: 89.5%, can finish 58.6% to 93.2%
+        Bo: 10.5%, can finish 6.8% to 41.4%
+      1 repeated report ignored
+      """
+  })
+}
+
+test "a report and its correction can both be repeated" with scenarios {
+  with_tool(() => {
+    reports = """
+      time,station,Ana,Bo
+      2026-11-08 20:05,Mill,85,10
+      2026-11-08 20:05,Mill,85,10
+      2026-11-08 20:30,Mill,58,10
+      2026-11-08 20:45,Mill,58,10
+      2026-11-08 20:50,Mill,58,10
+      """
+    expect summary_of(reports) == """
+      20:05 Ana is certain to win
+      20:30 Call withdrawn by a correction
+      No result is certain yet
+        Ana: 85.3%, can finish 49.1% to 91.6%
+        Bo: 14.7%, can finish 8.4% to 50.9%
+      3 repeated reports ignored
+      """
+  })
+}
+
+test "a report with another number spoiled isn't a repeat" with scenarios {
+  with_tool(() => {
+    reports = """
+      time,station,Ana,Bo,spoiled
+      2026-11-08 20:05,Mill,85,10,1
+      2026-11-08 20:15,Mill,85,10,1
+      2026-11-08 20:30,Mill,85,10,6
+      """
+    expect summary_of(reports) == """
+      20:05 Ana is certain to win
+      20:30 Call withdrawn by a correction
+      No result is certain yet
+        Ana: –, can finish 0.0% to 100.0%
+        Bo: –, can finish 0.0% to 100.0%
+      Mill stays outstanding: more votes than its 100 voters
+      1 repeated report ignored
+      """
+  })
+}
+
+test "another station's figures never make a repeat" with scenarios {
+  with_tool(() => {
+    reports = """
+      time,station,Ana,Bo
+      2026-11-08 20:05,Mill,40,10
+      2026-11-08 20:30,Quay,40,10
+      2026-11-08 20:40,Mill,40,10
+      """
+    expect summary_of(reports) == """
+      20:30 Ana is certain to win
+      Ana is certain to win, since 20:30
+        Ana: 80.0%, all in
+        Bo: 20.0%, all in
+      1 repeated report ignored
+      """
+  })
+}
+
+test "a report with more votes than voters is marked once, however often it comes" with scenarios {
+  with_tool(() => {
+    reports = """
+      time,station,Ana,Bo
+      2026-11-08 20:05,Mill,85,10
+      2026-11-08 20:30,Quay,40,11
+      2026-11-08 20:40,Quay,40,11
+      2026-11-08 20:50,Quay,40,11
+      """
+    expect summary_of(reports) == """
+      20:05 Ana is certain to win
+      Ana is certain to win, since 20:05
+        Ana: 89.5%, can finish 58.6% to 93.2%
+        Bo: 10.5%, can finish 6.8% to 41.4%
+      Quay stays outstanding: more votes than its 50 voters
+      2 repeated reports ignored
+      """
+
+    picture = Picture(read_file("chart.svg") else "")
+    expect picture.labels("×").size == 1 and picture.labels("Corrections").is_empty()
+  })
+}
+
+test "the repeat is the later in time, and it's counted with --places too" with scenarios {
+  with_tool(() => {
+    reports = """
+      time,station,Ana,Bo,Cy,Di
+      2026-11-08 20:40,Mill,39,30,26,5
+      2026-11-08 20:05,Mill,39,30,26,5
+      """
+    expect with_places(2, mill: 100, quay: 20, reports) == """
+      20:05 A runoff is certain
+      20:05 Ana is through
+      20:05 Di is out
+      A runoff is certain, since 20:05
+      In the runoff: Ana. Contending: Bo, Cy.
+        Ana: 39.0%, can finish 32.5% to 49.2%, through since 20:05
+        Bo: 30.0%, can finish 25.0% to 41.7%, needs 9 more votes to be through
+        Cy: 26.0%, can finish 21.6% to 38.4%, needs 13 more votes to be through
+        Di: 5.0%, can finish 4.1% to 20.9%, out since 20:05
+      1 repeated report ignored
+      """
+  })
+}
+
+test "a repeat can be misdated, or show that another row is" with scenarios {
+  (rows, line) = each(
+    ("2026-11-08 00:10,Mill,85,10", 3),
+    ("2026-11-09 09:00,Mill,85,10\n2026-11-08 23:55,Mill,58,10", 4),
+  )
+  with_tool(() => {
+    ran = redraw("time,station,Ana,Bo\n2026-11-08 23:50,Mill,85,10\n{rows}")
+    expect ran.exit_code == 1
+    expect ran.stderr
+      == "vote-bands: reports: line {line}: station \"Mill\" has a time more than "
+        + "six hours before the one on line {line - 1}. Check the times, and if they're right, put "
+        + "the rows in time order\n"
+  })
+}
+
+test "a correction back to earlier figures still withdraws a call" with scenarios {
+  with_tool(() => {
+    reports = """
+      time,station,Ana,Bo
+      2026-11-08 20:05,Mill,58,10
+      2026-11-08 20:30,Mill,85,10
+      2026-11-08 20:45,Mill,58,10
+      """
+    expect summary_of(reports) == """
+      20:30 Ana is certain to win
+      20:45 Call withdrawn by a correction
+      No result is certain yet
+        Ana: 85.3%, can finish 49.1% to 91.6%
+        Bo: 14.7%, can finish 8.4% to 50.9%
+      """
+  })
+}
+
+test "the chart is the same without the rows that were ignored" (seed: u64) with scenarios {
+  night = Night(seed)
+  command = "stations reports {if seed % 2 == 0 { "" } else { "--places 2" }}"
+  with_tool(() => {
+    write_file("stations", night.stations_file())
+    write_file("reports", night.without_ignored_rows().reports_file())
+    without = run_command(command)
+    expect without.exit_code == 0 and not without.stderr.contains("ignored")
+
+    write_file("reports", night.reports_file())
+    expect run_command(command).stdout == without.stdout
   })
 }

@@ -116,13 +116,13 @@ fn expect_lane(picture: Picture, name: Str, symbol: Str, rows: [Row]) {
 }
 
 test "each correction and each impossible report is marked at its minute" (seed: u64) {
-  night = Night(seed)
-  picture = picture_of(night, each(none, 2))
+  picture = picture_of(Night(seed), each(none, 2))
+  night = Night(seed).without_ignored_rows()
   var corrections = List<Row>()
   for at, row in night.rows {
-    is_repeat =
+    is_second =
       night.rows[..at].any(above => above.station == row.station and above.minute == row.minute)
-    if is_repeat or night.latest(row.station, row.minute - 1) is not none { corrections.push(row) }
+    if is_second or night.latest(row.station, row.minute - 1) is not none { corrections.push(row) }
   }
 
   expect_lane(picture, "Corrections", "◆", corrections)

@@ -86,6 +86,33 @@ pub fn Night.latest(self, station: Int, minute: Int) -> Row? {
   none
 }
 
+fn Row.has_figures_of(self, other: Row) -> Bool {
+  @station == other.station and @votes == other.votes and @spoiled == other.spoiled
+}
+
+// "Already" goes by time, and at one time by the order of the rows.
+fn Night.is_repeat(self, at: Int) -> Bool {
+  row = @rows[at]
+  @rows.any(other => other.has_figures_of(row) and other.minute < row.minute)
+    or @rows[..at].any(above => above.has_figures_of(row) and above.minute == row.minute)
+}
+
+// A repeat is ignored, unless its station has to go back to those figures. Only the marks and the
+// axis are judged by this. The count is judged by every row, so ignoring one mustn't change it.
+pub fn Night.without_ignored_rows(self) -> Night {
+  var heeded = List<Int>()
+  for at in List.filled_by(@rows.size, at => at).sorted_by(at => @rows[at].minute) {
+    row = @rows[at]
+    goes_back = @latest(row.station, row.minute) is some(due)
+      and due.has_figures_of(row)
+      and heeded.last_where(other => @rows[other].station == row.station) is some(last)
+      and not @rows[last].has_figures_of(row)
+    if goes_back or not @is_repeat(at) { heeded.push(at) }
+  }
+
+  Night { ..self, rows: heeded.sorted().map(at => @rows[at]) }
+}
+
 pub fn Night.is_impossible(self, row: Row) -> Bool {
   row.votes.sum() + row.spoiled > @stations[row.station].registered
 }
@@ -365,4 +392,14 @@ test "the nights are eventful" {
 
   shifts = nights.flat_map(night => night.shifts(2))
   expect Set.of(shifts.map(shift => (shift.before, shift.after))).size == 6
+
+  var ignored = 0, repeats = 0
+  for night in nights {
+    ignored += night.rows.size - night.without_ignored_rows().rows.size
+    for at in 0..night.rows.size {
+      if night.is_repeat(at) { repeats += 1 }
+    }
+  }
+
+  expect ignored >= 10 and repeats - ignored >= 10
 }

@@ -4,6 +4,7 @@ import ./chart { chart }
 import ./input
 import ./model { Night, Share, last_minute }
 import ./race { Race }
+import ./repeats { without_repeats }
 import ./timeline { replay }
 
 // Coordinates are written to a tenth of a pixel, and a smaller move than 0.05 is left out.
@@ -18,7 +19,8 @@ pub data Shape { tag: Text, attributes: Map<Text, Text>, text: Text, tooltip: Te
 pub data Picture { shapes: List<Shape> }
 
 pub fn picture_of(night: Night, places: Int? = none) -> Picture {
-  election = input.parse_reports(night.reports_file(), input.parse_stations(night.stations_file()))
+  register = input.parse_stations(night.stations_file())
+  election = without_repeats(input.parse_reports(night.reports_file(), register))
   timeline = replay(election)
   Picture(chart(election, timeline, places.map(number => Race(timeline, number))))
 }
@@ -154,8 +156,9 @@ pub fn Picture.probes(self, night: Night) -> List<Probe> {
     Probe { x: right.x - precision, minute: last_minute },
   ]
 
+  heeded = night.without_ignored_rows().rows
   for minute in 0..=last_minute {
-    if night.rows.any(row => row.minute == minute) { expect @x_of(minute) is not none }
+    if heeded.any(row => row.minute == minute) { expect @x_of(minute) is not none }
     x = @x_of(minute) else continue
     probes.push(Probe { x: x - precision, minute: minute - 1 })
     probes.push(Probe { x: x + precision, minute })

@@ -5,7 +5,8 @@ import ./race { Race }
 import ./timeline { Change, Timeline }
 import ./words
 
-pub fn summary(election: Election, timeline: Timeline, race: Race?) -> Text {
+// `ignored` is how many repeats were left out of `election`.
+pub fn summary(election: Election, timeline: Timeline, race: Race?, ignored: Size) -> Text {
   changes = timeline.changes()
   tally = timeline.count.tally()
   var lines = story(election, changes, race)
@@ -29,6 +30,8 @@ pub fn summary(election: Election, timeline: Timeline, race: Race?) -> Text {
       )
     }
   }
+
+  if ignored > 0 { lines.push("{ignored.with_noun("repeated report")} ignored") }
 
   lines.map(line => printf.replace_control_chars(line)).join("\n")
 }
