@@ -146,3 +146,10 @@ calls = [line for line in ran.stderr.decode().splitlines() if line[0].isdigit()]
 story = [line for line in with_places.stderr.decode().splitlines() if line[0].isdigit()]
 assert [line for line in story if line in calls] == calls, story
 assert [line for line in story if line not in calls] == due and len(due) >= len(SUPPORT), story
+
+# A second log has every row again, apart from those that would be misdated below their correction.
+last_second = {station: second for second, station, _ in sorted(rows)}
+again = [row for row in rows if last_second[row[1]] - row[0] <= 6 * 3600]
+joined = run_on(rows + again)
+assert joined.stdout == picture, joined.stderr
+assert joined.stderr.decode() == ran.stderr.decode() + f"{len(again):,} repeated reports ignored\n"

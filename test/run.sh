@@ -11,3 +11,9 @@ grep -q '^Ines Okafor is certain to win' summary
 "$PROGRAM" "$demo/stations.csv" "$demo/runoff.csv" > runoff.svg 2> summary
 grep -q '>A runoff is certain, since 23:52<' runoff.svg
 grep -q '^A runoff is certain' summary
+
+# The last 20 rows are entered twice.
+{ cat "$demo/win.csv"; tail -n 20 "$demo/win.csv"; } > joined.csv
+"$PROGRAM" "$demo/stations.csv" joined.csv --out joined.svg 2> summary
+cmp win.svg joined.svg
+test "$(tail -n 1 summary)" = '20 repeated reports ignored'
