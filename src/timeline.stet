@@ -79,7 +79,7 @@ pub fn replay(election: Election) -> Timeline {
   Timeline { steps, count }
 }
 
-spec fn latest_ballots(reports: [Report], station: Int) -> Ballots? {
+pub spec fn latest_ballots(reports: [Report], station: Int) -> Ballots? {
   claim if result is not none {
     any at in 0..reports.size { reports[at].station == station }
   }
