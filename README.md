@@ -48,6 +48,9 @@ The reports file has a row for each phone call. `spoiled` and `note` are optiona
 Here Ana is certain to win at 20:05, and the correction withdraws that at 20:30.
 
 - A station's later report replaces its earlier one. If two have the same time, the lower row counts.
+- A repeat, which has the same votes and `spoiled` as an earlier report from its station, is ignored.
+  It leaves no trace in the chart, and the summary's last line says how many there were. But one
+  that takes its station back to earlier figures, as in 58, 85 and then 58 again, is a correction.
 - Rows may come in any order, so logs can be joined. But the file is refused if a row's time is more
   than six hours before that of a row above it for the same station, since it may be misdated.
 - A column for some other figure is refused: `total`, `valid`, `invalid`, `blank`, `spoilt`,
@@ -63,6 +66,7 @@ It's 2 for a wrong command line or an unreadable file, and 3 if the chart can't 
 ## Slips that aren't caught
 - A time that's wrong by a few hours, or wrong on a station's only row, isn't noticed.
 - In a file that's newest first, a correction with the same time as its report loses.
+- Stale figures that are phoned in again after their correction undo it.
 - A heading outside the list above, such as `sum`, is taken for a candidate.
 - Only a tab and the ordinary no-break space match a space. Unicode's other spaces, such as the
   narrow no-break space, don't, so one of those inside a name can split a region.
@@ -72,6 +76,9 @@ It's 2 for a wrong command line or an unreadable file, and 3 if the chart can't 
 **Proved,** for any stations and reports once they've been read:
 - The search for a misdated row finds one exactly when a row is more than six hours before one above
   it for the same station (src/input.stet). That the file is then refused is only tested.
+- The reports that are ignored are exactly the repeats that don't take their station back, so a file
+  with no repeats loses none. At every moment, each station has the same figures as if none had been
+  ignored (src/repeats.stet). The lists of reports below are of those that are left.
 - At every moment from the first report on, the totals equal a fresh count of each station's latest
   report, in which a station with more votes than voters is outstanding (src/count.stet,
   src/timeline.stet).
@@ -107,14 +114,18 @@ and that nothing crashes.
 - Names that differ in their runs of spaces, tabs and no-break spaces match, everywhere in both files
   (src/input.tests).
 - A model that tries every finish (src/model.tests) writes the two files for small elections, with
-  corrections, spoiled ballots and rows out of order. The summary has to match it word for word.
+  corrections, repeats, spoiled ballots and rows out of order. The summary has to match it word for
+  word.
 - The SVG for those files is read back by its own axes and legend (src/picture.tests). Just before
   and after each minute, every band, share, strip and the "Result certain" bar has to agree with the
   model, to 0.15 of a pixel. So do the headings, the figures, and the flags and marks.
 - With `--places`, the summary has to match that model too, and so do the bars, their tooltips and
   the chart's words (src/places.tests). The calls, bands and strips pass the same checks as without.
-- A count of 100,000 stations, which takes under a second, has its call, bands, shares and standings
-  checked (test/national.py).
+- The chart is byte for byte the same without the rows that were ignored, and the summary gives their
+  number (src/main.tests).
+- A count of 100,000 stations and five candidates, which takes under a second, has its call, bands,
+  shares and standings checked. A second, overlapping log changes only the summary's last line
+  (test/national.py).
 
 No test renders the SVG. One checks that no rectangle covers a panel or the spot where a label is
 placed, and that labels stand out from their background. None would notice text that's too wide.
