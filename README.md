@@ -74,36 +74,35 @@ It's 2 for a wrong command line or an unreadable file, and 3 if the chart can't 
 
 ## How sure it is
 **Proved,** for any stations and reports once they've been read:
-- The search for a misdated row finds one exactly when a row is more than six hours before one above
-  it for the same station (src/input.stet). That the file is then refused is only tested.
-- The reports that are ignored are exactly the repeats that don't take their station back, so a file
-  with no repeats loses none. At every moment, each station has the same figures as if none had been
-  ignored (src/repeats.stet). The lists of reports below are of those that are left.
-- At every moment from the first report on, the totals equal a fresh count of each station's latest
-  report, in which a station with more votes than voters is outstanding (src/count.stet,
-  src/timeline.stet).
-- Before the first report nothing is certain, as long as the election has a voter (src/count.stet).
-- Nothing that the missing voters can do overturns a call, and they can overturn any outcome that
-  isn't called (src/tally.stet). The list of calls and withdrawals starts with no call, and has
-  exactly the times at which that changes (src/timeline.stet).
-- In whole votes, a band holds every possible finish, and both its ends can be reached
+- **Misdated rows.** One is found exactly when a row's time is more than six hours before that of a
+  row above it for the same station (src/input.stet). That the file is then refused is only tested.
+- **Repeats.** Every repeat is ignored, unless it takes its station back to earlier figures. No other
+  report is ignored, and ignoring repeats never changes a station's figures at any moment
+  (src/repeats.stet).
+- **Totals.** At every moment, they equal a fresh count of each station's latest report. A station
+  with more votes than voters is outstanding (src/count.stet, src/timeline.stet).
+- **Calls.** A win or a runoff is called at the first moment that the missing voters can't overturn
+  it, and withdrawn at the first that they can. Nothing is called before the first report
+  (src/tally.stet, src/timeline.stet, src/count.stet).
+- **Bands.** In whole votes, a band holds every possible finish, and both its ends can be reached
   (src/tally.stet).
-- From one report's time to the next, no band widens and no call is withdrawn or reversed, unless
-  the list of corrections has one at the later time (src/timeline.stet).
-- That list has exactly the reports from stations that had already reported, and the list of
-  impossible reports has exactly those with more votes than voters (src/election.stet).
-- At every moment, a region is given a shade exactly when it has a smaller part of the counted
-  stations' voters than of all voters. The darker shades begin under 80% and under half of its
-  share (src/regions.stet).
-- With `--places`, at every moment a candidate is through, or out, exactly when that holds in every
-  possible finish (src/finishes.stet, src/standing.stet, src/race.stet). Everyone starts in doubt,
-  as long as the election has a voter.
-- A change away from through or out has a correction at the same time (src/race.stet).
-- The votes that a candidate needs are the fewest that put them through whatever the other voters
-  do, and there's no such number exactly when all of them wouldn't be enough (src/standing.stet).
+- **Standings.** With `--places`, a candidate is through, or out, at exactly the moments when that
+  holds in every possible finish. Everyone starts in doubt (src/finishes.stet, src/standing.stet,
+  src/race.stet).
+- **Votes needed.** The number is the fewest that put a candidate through, whatever the other voters
+  do. It's left out only when all the missing voters wouldn't be enough (src/standing.stet).
+- **Going back.** A band widens, a call is withdrawn or reversed, or a candidate stops being through
+  or out, only at the time of a correction (src/timeline.stet, src/race.stet).
+- **Marks.** Ignored repeats aside, "Corrections" has exactly the reports from stations that had
+  already reported, and "More votes than voters" has exactly those with too many (src/election.stet).
+- **Regions.** At every moment, a region counts as underrepresented exactly when it has a smaller
+  part of the counted stations' voters than of all voters. The darker shades begin under 80% and
+  under half of its share (src/regions.stet).
 
-The proofs start after the files are read, and stop at those totals, lists, shades and standings.
-They say nothing about a run that crashes.
+The proofs cover what's worked out, and not how it's drawn or worded. They begin once the files are
+read and the rows are in time order, so they can't catch a row that was misread. They take it that
+the election has a voter, and say nothing about a run that crashes. REVIEWS.md has known bugs in the
+reading and the drawing, such as a strip that loses its shading in a very large count.
 
 **Only tested:** reading the files, turning the results into shapes, colors, percentages and words,
 and that nothing crashes.
