@@ -88,3 +88,87 @@ Mill's reports, and there's no warning.
 - **A log joined to a copy of itself is refused** if a station phoned again over six hours later.
 - **Many candidates or regions miss the ticket's second.** With `--places 2`, 100,000 stations took
   3 s with 40 candidates and 23 s with 135. With 3,000 regions they took 4 s and 2.3 GB.
+
+## 2027-01-08, a second look, at f694638
+Two more bugs were found. The code hasn't changed since the review above, so its three still stand.
+
+**Tried, with nothing wrong:**
+- 12,000 runs on randomly damaged files, with quotes, markup, escapes and very long names. Each was
+  refused with exit 1 and no chart, or gave well-formed SVG. Nothing crashed.
+- Numbers with a sign, a point or an exponent, times with a zone or "PM", `24:00`, and a second line
+  of headings in a joined log. All are refused.
+- `--out` to a folder, a dangling link, a private file, and an input by way of `..`, `/dev/stdin` or
+  `/dev/stdout`. Also closed outputs, 20 runs saving to one file at once, and another time zone.
+- With `--places 2`: 100,000 stations in 300 regions, newest first, all corrected, all with too many
+  votes, and all entered three times at one moment. Each took under half a second. One station that
+  reverses the call 100,000 times took 1.3 s.
+- In a browser: long and right-to-left names, a count of ten days, and one of 500 stations.
+
+### Bugs
+**1. After a cell with a line break, two ditto marks hide a whole row, and a false win is called.**
+Unlike in bug 2 above, no row lacks a cell. The stations are Mill with 100 voters, Quay with 50, and
+Old Farm with 10, whose name has the same line break in both files.
+
+    time,station,Ana,Bo,note
+    2026-11-08 20:05,Mill,85,10,
+    2026-11-08 20:10,"Old
+    Farm",5,1,"
+    2026-11-08 20:30,Mill,18,80,"
+
+- Right: the file is refused, as it is when the name is on one line. NOTES.md allows line breaks in
+  a quoted cell, and README.md says that with stray quotes in the notes, every whole row is read or
+  the file is refused. Without the two ditto marks, Bo is certain to win.
+- Seen: exit 0 and "Ana is certain to win, since 20:05", with no warning. Mill's correction is lost.
+
+The stations file can lose a station in the same way. Here the only report is Mill's 85 to 10:
+
+    station,address,region,registered
+    Mill,Mill Lane,North,100
+    Farm,"Old Barn
+    Farm Road",",200
+    Quay,Dock Street,",50
+
+- Right: the file is refused, as it is when the address is on one line. With `North` for the ditto
+  marks, 250 voters are outstanding and nothing is certain (rule 1 in NOTES.md).
+- Seen: exit 0, "Ana is certain to win" and "1 of 2 stations in", with 50 voters outstanding. The
+  only other sign is a region in the chart called `,200 Quay,Dock Street,`.
+
+**2. Of two corrections in one minute, only one can be seen, and it may not be the one that withdrew
+the call.** The stations are Mill with 100 voters, Quay with 50 and Farm with 60.
+
+    time,station,Ana,Bo
+    2026-11-08 20:05,Mill,85,10
+    2026-11-08 20:10,Quay,5,5
+    2026-11-08 20:30,Mill,58,10
+    2026-11-08 20:30,Quay,5,6
+
+- Right: hovering at 20:30 names Mill as well as Quay. README.md says "hover over a correction to see
+  its station", and it's Mill's correction that withdraws Ana's win.
+- Seen: in Chromium, every pixel of the mark gives "20:30 · Quay" or the call's own tooltip. Mill
+  isn't named in the summary or anywhere else that can be seen, so Quay seems to be the cause. The
+  lane does say "2 reports".
+- In a count of 500 stations with 25 corrections at random minutes of one hour, 5 couldn't be reached.
+
+### For the owner to decide
+These are beside those above. Each was tried. Unless it says otherwise, Mill has 100 voters and
+Quay 50, and there's no warning.
+
+- **A row of zeros counts its station as in.** With Mill at 55 to 45, `0,0` entered for Quay to mean
+  "nothing yet" gives "Ana is certain to win" and "all in". A sheet filled with zeros beforehand
+  gives "A runoff is certain". README.md doesn't list this slip.
+- **A stations file cut inside its last number is accepted.** With Mill at 85 to 10, Quay's 500
+  voters cut to 50 make Ana "certain to win".
+- **A candidate called Note is dropped.** Under `time,station,Ana,Bo,Note`, the votes 30, 15 and 95
+  give "Ana is certain to win". A `note` column that holds only numbers could be refused.
+- **A thousands comma can shift a row that leaves off its note.** Under `Ana,Bo,spoiled,note`, at a
+  station of 2,000 voters, `1,200,300,5` is read as 1 for Ana and 200 for Bo, who is called.
+- **A row of totals in the stations file is taken for a station.** With `Total,All,150`, a finished
+  count of 125 to 15 stays at "No result is certain yet". The summary doesn't say who is missing.
+- **An address of two lines can be refused as a hidden row,** if it's the last of four columns and its
+  second line is `12, Rue Haute, Lyon, France`. NOTES.md names this cost.
+- **A curly apostrophe splits a region:** `St John's` and `St John’s` are two.
+- **One late report squeezes the night.** With a report ten days later, the demo's night is 15 pixels
+  wide, and the 14 minutes between its first call and the withdrawal are under one.
+- **Some names are hard to read.** Two that begin `Democratic Party of the People` get the same label
+  on their panels. Two with commas give "In the runoff: Silva, Ana, Lee, Bo." A tab or a line break
+  in a candidate's heading is `�` in the summary.
