@@ -739,3 +739,47 @@ test "the chart is the same without the rows that were ignored" (seed: u64) with
     expect run_command(command).stdout == without.stdout
   })
 }
+
+const mill_quay_and_farm = "{mill_and_quay}Farm,South,10\n"
+
+fn line_break_on(file: Str, line: Int) -> CommandResult {
+  CommandResult {
+    exit_code: 1,
+    stderr: "vote-bands: {file}: line {line}: a cell has a line break inside it. "
+      + "Remove any stray quote, and keep each row on one line\n",
+  }
+}
+
+test "ditto marks can't hide a correction, even after a missing cell" with scenarios {
+  with_tool(() => {
+    reports = """
+      time,station,note,Ana,Bo
+      2026-11-08 20:05,Mill,,85,10
+      2026-11-08 20:10,Farm,",5
+      2026-11-08 20:30,Mill,misheard,18,80
+      2026-11-08 20:40,Quay,",4,3
+      """
+    expect redraw(reports, mill_quay_and_farm) == line_break_on("reports", 3)
+  })
+}
+
+test "ditto marks can't hide a station, even after an address on two lines" with scenarios {
+  with_tool(() => {
+    stations = """
+      station,address,region,registered
+      Mill,Mill Lane,North,100
+      Farm,"Old Barn
+      Farm Road",",200
+      Quay,Dock Street,",50
+      """
+    expect redraw("time,station,Ana,Bo\n2026-11-08 20:05,Mill,85,10\n", stations)
+      == line_break_on("stations", 3)
+  })
+}
+
+test "an honest note on two lines is refused too" with scenarios {
+  with_tool(() => {
+    reports = "time,station,Ana,Bo,note\n2026-11-08 20:05,Mill,85,10,\"bad line,\nphone again\"\n"
+    expect redraw(reports) == line_break_on("reports", 2)
+  })
+}
