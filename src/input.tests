@@ -121,6 +121,64 @@ test "a report is never lost in a note" (notes: List<Note>, column: u8) {
     == List.filled_by(notes.size, at => at)
 }
 
+// Whether a file was refused, or else gave a station or a report for each line under its heading.
+fn hides_no_row(listed: Str, phoned: Str) -> Bool {
+  register = parse_stations(listed) catch _ { return true }
+  if register.stations.size != listed.count("\n") - 1 { return false }
+  election = parse_reports(phoned, register) catch _ { return true }
+  election.reports.size == phoned.count("\n") - 1
+}
+
+test "no line is ever hidden in another, even if a row has too few cells or too many" {
+  (first, last) = (each(Note.all).typed, each(Note.all).typed)
+  column = each(u8(0), 1, 2, 3, 4)
+  for extra in ["", ",5", ",{last}"] {
+    for cut in ["", ",1"] {
+      listed = row_with("note", column, "station,region,registered")
+        + row_with(first, column, "Farm,South,1".trim_suffix(cut) + extra)
+        + row_with("", column, "Mill,North,1")
+        + row_with(last, column, "Quay,South,1")
+      phoned = row_with("note", column, "time,station,Ana,Bo")
+        + row_with(first, column, "2026-11-08 20:00,Mill,2,1".trim_suffix(cut) + extra)
+        + row_with("", column, "2026-11-08 20:10,Mill,3,1")
+        + row_with(last, column, "2026-11-08 20:20,Quay,4,1")
+      expect hides_no_row(listed, phoned) and hides_no_row(stations, phoned)
+    }
+  }
+}
+
+const one_line_each = "Remove any stray quote, and keep each row on one line"
+
+// Puts the rows on lines 2, 4 and 6. A `column` past the end of the row adds a cell to it.
+fn with_cell(typed: Str, row: Size, column: Size, take rows: List<Text>) -> Text {
+  var cells = rows[row].split(',').list()
+  if column < cells.size { cells[column] = typed } else { cells.push(typed) }
+  changed = cells.join(",")
+  rows[row] = changed
+  "\r\n" + rows.join("\r\n\n") + "\n"
+}
+
+test "a line break in any cell or heading is refused, with the line where its row starts" {
+  line_break = each("\n", "\r", "\r\n")
+  (row, column) = (each(Size(0), 1, 2), each(Size(0), 1, 2, 3, 4, 5))
+  refusal = "line {2 * row + 2}: a cell has a line break inside it. {one_line_each}"
+  for form in [`"a|b"`, `"|1"`, `"1|"`, `"|"`, `"a|b"c`, `"a|b","a|b"`, `"a|b",c"`] {
+    typed = form.replace("|", line_break)
+    listed = with_cell(typed, row, column, ["station,region,registered,note", "Mill,A,1,", ",,,"])
+    expect problem_in(listed) == refusal
+
+    report = "2026-11-08 20:00,Mill,1,2,"
+    phoned = with_cell(typed, row, column, ["time,station,Ana,Bo,note", report, ",,,,"])
+    expect problem_in(stations, phoned) == refusal
+  }
+}
+
+test "a quote that's never closed, or a CR outside quotes, gets the same advice" {
+  problem =
+    problem_in_report("2026-11-08 20:00,Mill,1,{each(`"`, "2\r3")}\n2026-11-08 20:10,Mill,1,2")
+  expect problem.starts_with("line 2: ") and problem.ends_with(one_line_each)
+}
+
 test "an address on two lines isn't taken for two rows" {
   file = "station,address,region,registered\nMill,{Note.with_two_lines.typed},North,100"
   expect problem_in(file) == "no problem"
