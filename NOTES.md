@@ -27,6 +27,7 @@
 12. `--places` changes no call, band or strip.
 13. A report that's ignored leaves no trace in the chart.
 14. A file with no repeats has no report ignored, and no line about them in its summary.
+15. No row is ever hidden inside another.
 
 ## Other rules
 - A win is more than half of the valid votes. Anything else is a runoff, even exactly half or an
@@ -57,8 +58,9 @@
 - A band says "all in" once every station is in, and "no voters left" while the only stations
   outstanding have no voters.
 - An empty cell for a candidate is a mistake and not a zero. An empty `spoiled` cell is a zero.
-- A quoted cell may have line breaks. But the file is refused if they leave lines that each look
-  like a whole row, with enough cells and a number, since stray quotes may be hiding a row.
+- A line break is refused even at the edge of a cell, in a column that isn't used or in a row
+  that's otherwise blank, and before any other mistake in its row. A quote that's never closed, and
+  a CR outside quotes, get the same advice.
 - No number, and no total of registered voters, may be above 2^56, so that sums stay exact.
 - Only the last eight changes of call get a flag. Earlier ones have a line and a tooltip.
 - A worst finish is rounded down and a best finish up, to a tenth of a percent. So a winner by one

@@ -29,7 +29,11 @@ The bar under each panel is full while the candidate is through, and a thin line
 It's pale where a correction took that back. Hover over it for the times.
 
 ## The two files
-Both are CSV in UTF-8. The stations file lists every station, even those that haven't reported:
+Both are CSV in UTF-8, with each row on one line. A quoted cell may have commas and doubled quotes.
+But a file is refused if any cell or heading has a line break inside it, even an honest note, since
+two stray quotes could be hiding the rows between them.
+
+The stations file lists every station, even those that haven't reported:
 
     station,region,registered
     Mill,North,100
@@ -70,7 +74,6 @@ It's 2 for a wrong command line or an unreadable file, and 3 if the chart can't 
 - A heading outside the list above, such as `sum`, is taken for a candidate.
 - Only a tab and the ordinary no-break space match a space. Unicode's other spaces, such as the
   narrow no-break space, don't, so one of those inside a name can split a region.
-- Stray quotes can still hide a row that also lacks a cell.
 
 ## How sure it is
 **Proved,** for any stations and reports once they've been read:
@@ -106,7 +109,8 @@ reading and the drawing, such as a strip that loses its shading in a very large 
 
 **Only tested:** reading the files, turning the results into shapes, colors, percentages and words,
 and that nothing crashes.
-- With stray quotes in the notes, every whole row is read or the file is refused (src/input.tests).
+- With stray quotes in any column, and rows with too few cells or too many, every line is read as a
+  row or the file is refused. A line break in any cell is refused with its line (src/input.tests).
 - With times drawn over a whole day, a file is refused just when a row is misdated, and the message
   has the right station and lines (src/input.tests).
 - Every heading in the list of figures is refused, in several cases and spacings (src/input.tests).

@@ -135,11 +135,13 @@ fn find_misdated(rows: [Report]) -> (Size, Size)? {
 }
 
 // A CSV file that's read a row at a time. `columns` finds a column by the key of its heading.
-type Sheet { reader: csv.Reader, columns: Map<Text, Size> }
+// `scout` reads each row first, and takes any number of cells, so it sees every line break.
+type Sheet { reader: csv.Reader, scout: csv.Reader, columns: Map<Text, Size> }
 
 fn Sheet.new(text: Str) -> Sheet {
+  var scout = csv.reader(text, ',')
+  refuse_line_break(edit scout)
   reader = csv.named_reader(text, ',') catch e { fail Invalid { message: "{e}" } }
-  refuse_hidden_rows(reader.names, reader.line, is_heading: true)
 
   var columns = Map<Text, Size>()
   for at, heading in reader.names {
@@ -149,7 +151,7 @@ fn Sheet.new(text: Str) -> Sheet {
     columns[key] = at
   }
 
-  Sheet { reader, columns }
+  Sheet { reader, scout, columns }
 }
 
 fn Sheet.column(self, heading: Str) -> Size {
@@ -159,28 +161,34 @@ fn Sheet.column(self, heading: Str) -> Size {
 // Moves to the next row that has anything in it.
 fn Sheet.next(edit self) -> Bool {
   loop {
+    refuse_line_break(edit @scout)
     has_row = @reader.next() catch e { fail Invalid { message: "{e}" } }
     if not has_row { return false }
-    refuse_hidden_rows(@reader.row, @reader.line)
     if not @reader.row.all(cell => cell.is_blank()) { return true }
   }
 }
 
-// Two stray quotes, such as ditto marks, turn the rows between them into one cell of valid CSV.
-// Unlike a note with a line break, that leaves lines which each look like a row by themselves.
-fn refuse_hidden_rows(cells: [Text], line: Size, is_heading: Bool = false) {
-  text = cells.join(",")
-  (first, some(rest)) = text.cut('\n') else return
-  starts_whole = is_heading or looks_like_row(first, cells.size)
-  if starts_whole and rest.lines().any(later => looks_like_row(later, cells.size)) {
-    fail Invalid { message: "line {line}: a quote takes in what looks like another row" }
+// Reads a row, and fails unless it's on one line. Two stray quotes, such as ditto marks, turn the
+// rows between them into one cell of valid CSV, which can't be told from a note with a line break.
+fn refuse_line_break(edit scout: csv.Reader) {
+  var problem: Text? = none
+  _ = scout.next() catch e {
+    match e.kind {
+      :unclosed_quote => problem = "a quote isn't closed"
+      :bare_cr => problem = "a CR isn't followed by an LF (a line has to end in LF or CRLF)"
+      else => {}  // The sheet's own reader gives any other mistake.
+    }
   }
-}
 
-// In both files, a row has a cell for each column, and one of them is a number.
-fn looks_like_row(line: Str, columns: Int) -> Bool {
-  cells = line.split(',').list()
-  cells.size >= columns and cells.any(cell => unicode.trim(cell).parse_digits(10) is not none)
+  if scout.row.any(cell => cell.has('\n') or cell.has('\r')) {
+    problem = "a cell has a line break inside it"
+  }
+
+  if problem is some(found) {
+    fail Invalid {
+      message: "line {scout.line}: {found}. Remove any stray quote, and keep each row on one line",
+    }
+  }
 }
 
 fn Sheet.invalid(self, problem: Str) -> Invalid {

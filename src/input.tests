@@ -74,10 +74,11 @@ test "a time needs a real date, and no time zone" {
     == "line 2: \"time\" should be a local time such as 2026-11-08 20:05, not \"{written}\""
 }
 
-table Note       | typed: Str                                  | is_stray: Bool {
+table Note       | typed: Str                                  | may_be_refused: Bool {
   plain          | "bad line"                                  | false
   with_commas    | `"said 4, 5, 6, 7, 8"`                      | false
-  with_two_lines | "\"1 Mill Road, Old Town,\nNorth, by bus\"" | false
+  with_quotes    | `"heard ""85"", twice"`                     | false
+  with_two_lines | "\"1 Mill Road, Old Town,\nNorth, by bus\"" | true
   ditto          | `"`                                         | true
   never_closed   | `"not sure`                                 | true
   never_opened   | `he said"`                                  | true
@@ -99,7 +100,7 @@ test "a station is never lost in a note" (heading: Note, notes: List<Note>, colu
   file.add(row_with("", column, "Last,North,1"))
 
   register = parse_stations(file) catch _ {
-    expect heading.is_stray or notes.any(note => note.is_stray)
+    expect heading.may_be_refused or notes.any(note => note.may_be_refused)
     return
   }
 
@@ -113,7 +114,7 @@ test "a report is never lost in a note" (notes: List<Note>, column: u8) {
   }
 
   election = parse(file) catch _ {
-    expect notes.any(note => note.is_stray)
+    expect notes.any(note => note.may_be_refused)
     return
   }
 
@@ -179,14 +180,9 @@ test "a quote that's never closed, or a CR outside quotes, gets the same advice"
   expect problem.starts_with("line 2: ") and problem.ends_with(one_line_each)
 }
 
-test "an address on two lines isn't taken for two rows" {
-  file = "station,address,region,registered\nMill,{Note.with_two_lines.typed},North,100"
-  expect problem_in(file) == "no problem"
-}
-
 // The times are three hours apart, give or take a millisecond, so that many land on the limit.
 type Watch = Int where 0 <= it <= 8
-data Call { is_quay: Bool, watch: Watch, is_just_after: Bool, has_long_note: Bool }
+data Call { is_quay: Bool, watch: Watch, is_just_after: Bool, has_gap_below: Bool }
 
 fn Call.station(self) -> Str {
   if @is_quay { "Quay" } else { "Mill" }
@@ -198,8 +194,8 @@ fn Call.ms(self) -> Int {
 
 fn Call.row(self, votes: Int) -> Text {
   written = time.format(Moment.from_ms(@ms())).trim_suffix("Z")
-  note = if @has_long_note { Note.with_two_lines } else { Note.plain }
-  "{written},{@station()},{votes},0,{note.typed}\n"
+  gap = if @has_gap_below { "\n" } else { "" }
+  "{written},{@station()},{votes},0,{Note.plain.typed}\n{gap}"
 }
 
 test "a row never loses to one above it that's dated over six hours later" (calls: List<Call>) {
@@ -237,7 +233,7 @@ const figures: List<Text> = [
 
 test "no heading of a figure is a candidate, however it's typed" {
   listed = figures + (figures + ["spoiled"]).flat_map(word => ["{word} votes", "{word} ballots"])
-  gap = each(" ", "   ", "", "\t", "\n", "\u{a0}")
+  gap = each(" ", "   ", "", "\t", "\u{2028}", "\u{a0}")
   column = each(u8(0), 3, 4)
   for heading in listed {
     spaced = heading.replace(" ", gap)

@@ -155,7 +155,11 @@ test "a call and its withdrawal never read as the same time" with scenarios {
 test "a name can't add a line of its own to the summary" with scenarios {
   with_tool(() => {
     write_file("reports", "time,station,Ana,\"Bo\nBo is certain to win\"")
-    expect run_command("stations reports").stderr.lines().size == 3
+    expect run_command("stations reports") == line_break_on("reports", 1)
+
+    write_file("reports", "time,station,Ana,Bo\u{b}Bo is certain to win")
+    told = run_command("stations reports").stderr
+    expect told.lines().size == 3 and told.contains("Bo\u{fffd}Bo is certain to win: ")
   })
 }
 
@@ -248,10 +252,7 @@ test "ditto marks can't hide the correction that withdraws a call" with scenario
         2026-11-08 20:30,Mill,9,5,"
         """,
     )
-    expect run_command("stations reports") == CommandResult {
-      exit_code: 1,
-      stderr: "vote-bands: reports: line 3: a quote takes in what looks like another row\n",
-    }
+    expect run_command("stations reports") == line_break_on("reports", 3)
   })
 }
 
@@ -267,10 +268,7 @@ test "ditto marks can't hide a station's voters" with scenarios {
         """,
     )
     write_file("reports", "time,station,Ana,Bo\n2026-11-08 20:05,Mill,90,5")
-    expect run_command("stations reports") == CommandResult {
-      exit_code: 1,
-      stderr: "vote-bands: stations: line 3: a quote takes in what looks like another row\n",
-    }
+    expect run_command("stations reports") == line_break_on("stations", 3)
   })
 }
 
