@@ -781,3 +781,45 @@ test "an honest note on two lines is refused too" with scenarios {
     expect redraw(reports) == line_break_on("reports", 2)
   })
 }
+
+test "a row of zeros for nothing yet is refused, even if a report replaces it" with scenarios {
+  reports = each(
+    """
+      time,station,Ana,Bo
+      2026-11-08 20:05,Mill,55,45
+      2026-11-08 20:05,Quay,0,0
+      """,
+    """
+      time,station,Ana,Bo,spoiled,note
+      2026-11-08 20:05,Mill,55,45,0,
+      2026-11-08 20:10,Quay,0,0,,nothing yet
+      2026-11-08 20:30,Quay,10,35,1,
+      """,
+  )
+  with_tool(() => {
+    expect redraw(reports) == CommandResult {
+      exit_code: 1,
+      stderr: "vote-bands: reports: line 3: station \"Quay\" has no votes and none spoiled. Leave "
+        + "the row out if nothing is counted yet, or else write \"nobody voted\" as its note\n",
+    }
+  })
+}
+
+test "zeros count if nobody voted, nobody could, or some ballots were spoiled" with scenarios {
+  with_tool(() => {
+    reports = """
+      time,station,Ana,Bo,spoiled,note
+      2026-11-08 20:05,Mill,55,45,0,
+      2026-11-08 20:10,Post,0,0,,
+      2026-11-08 20:20,Quay,0,0,,Nobody  Voted
+      2026-11-08 20:30,Farm,0,0,2,
+      """
+    expect redraw(reports, "{mill_quay_and_farm}Post,South,0\n").stderr == """
+      20:30 Ana is certain to win
+      Ana is certain to win, since 20:30
+        Ana: 55.0%, all in
+        Bo: 45.0%, all in
+
+      """
+  })
+}
