@@ -289,3 +289,49 @@ test "wherever names are matched, a run of spaces, tabs and no-break spaces is o
     expect problem.starts_with(if is_same { "two columns are called" } else { "no problem" })
   }
 }
+
+table Remark  | typed: Str                   | says_nobody_voted: Bool {
+  empty       | ""                           | false
+  not_yet     | "nothing yet"                | false
+  one_word    | "nobody"                     | false
+  more_after  | "nobody voted yet"           | false
+  more_before | "not sure nobody voted"      | false
+  doubtful    | "nobody voted?"              | false
+  exact       | "nobody voted"               | true
+  capitals    | "NOBODY Voted"               | true
+  spaced      | "\" nobody \t\u{a0}voted \"" | true
+  unspaced    | "NobodyVoted"                | true
+}
+
+// Post has no voters.
+data Entered { is_post: Bool, is_earlier: Bool, nonzero_column: Column?, remark: Remark }
+type Column = Int where 0 <= it <= 2
+
+test "zeros stand for a station's voters only if nobody voted" (rows: List<Entered>, zero: u8) {
+  listed = "station,region,registered\nMill,North,1\nPost,North,0\n"
+  var file = "time,station, NOTE,Ana,Bo,spoiled\n"
+  for at, row in rows {
+    var cells: List<Str> = ["0", "00", if zero % 2 == 0 { "0" } else { "" }]
+    if row.nonzero_column is some(column) { cells[column] = "1" }
+    clock = if row.is_earlier { "20:00" } else { "20:10" }
+    station = if row.is_post { "Post" } else { "MILL" }
+    file.add("2026-11-08 {clock},{station},{row.remark.typed},{cells.join(",")}\n")
+
+    if row.is_post or row.nonzero_column is not none or row.remark.says_nobody_voted {
+      expect parse_reports(file, parse_stations(listed)).reports.size == at + 1
+    } else {
+      below =
+        each("", "2026-11-08 20:20,Mill,,1,0,0\n", "2026-11-08 20:20,Mill,nobody voted,0,0,0\n")
+      expect problem_in(listed, file + below)
+        .starts_with("line {at + 2}: station \"Mill\" has no votes and none spoiled.")
+      return
+    }
+  }
+}
+
+test "only the note `nobody voted` lets a row of zeros count" {
+  remark = each(Remark.all)
+  problem =
+    problem_in(stations, "time,station,Ana,Bo,note\n2026-11-08 20:00,Mill,0,0,{remark.typed}")
+  expect (problem == "no problem") == remark.says_nobody_voted
+}
