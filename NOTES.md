@@ -28,6 +28,7 @@
 13. A report that's ignored leaves no trace in the chart.
 14. A file with no repeats has no report ignored, and no line about them in its summary.
 15. No row is ever hidden inside another.
+16. A row of zeros never counts a station's voters as in, unless its note says that nobody voted.
 
 ## Other rules
 - A win is more than half of the valid votes. Anything else is a runoff, even exactly half or an
@@ -58,6 +59,8 @@
 - A band says "all in" once every station is in, and "no voters left" while the only stations
   outstanding have no voters.
 - An empty cell for a candidate is a mistake and not a zero. An empty `spoiled` cell is a zero.
+- The note `nobody voted` may have any spacing or none, but nothing else, not even a full stop. Each
+  row of zeros needs its own, even a repeat. On a row with votes, it's a note like any other.
 - A line break is refused even at the edge of a cell, in a column that isn't used or in a row
   that's otherwise blank, and before any other mistake in its row. A quote that's never closed, and
   a CR outside quotes, get the same advice.

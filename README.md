@@ -61,6 +61,9 @@ Here Ana is certain to win at 20:05, and the correction withdraws that at 20:30.
   `rejected`, `turnout` or `registered`, alone or followed by `votes` or `ballots`, and also
   `spoiled votes` and `spoiled ballots`. Put ballots for nobody under `spoiled`, and leave the rest
   out.
+- A report with no votes and none spoiled, from a station that has voters, is refused, even if a
+  later report replaces it. Leave the row out if nothing is counted yet. If nobody did vote, write
+  just `nobody voted` as its note, in any case and spacing, and the station counts as in.
 - A station stays outstanding while its votes and spoiled ballots add up to more than its voters.
 - Times have a date, optional seconds and no time zone. If the clocks change, keep to the old time.
 
@@ -111,6 +114,8 @@ reading and the drawing, such as a strip that loses its shading in a very large 
 and that nothing crashes.
 - With stray quotes in any column, and rows with too few cells or too many, every line is read as a
   row or the file is refused. A line break in any cell is refused with its line (src/input.tests).
+- With figures and notes drawn, a file is refused just when it has such a row of zeros as is
+  described above (src/input.tests).
 - With times drawn over a whole day, a file is refused just when a row is misdated, and the message
   has the right station and lines (src/input.tests).
 - Every heading in the list of figures is refused, in several cases and spacings (src/input.tests).

@@ -49,6 +49,7 @@ pub fn parse_reports(text: Str, take register: Register) -> Election {
   time_column = sheet.column("time")
   station_column = sheet.column("station")
   spoiled_column = sheet.columns.get("spoiled")
+  note_column = sheet.columns.get("note")
   candidate_columns =
     sheet.columns.filter_map((key, at) => if report_columns.has(key) { none } else { at })
   candidates: List<Text> = candidate_columns.map(column => copy sheet.heading(column))
@@ -73,7 +74,20 @@ pub fn parse_reports(text: Str, take register: Register) -> Election {
       ballots.spoiled = sheet.number(column)
     }
 
-    reports.push(Report { time: sheet.moment(time_column), station, ballots })
+    moment = sheet.moment(time_column)
+    listed = register.stations[station]
+    if listed.registered > 0 and ballots.spoiled == 0 and ballots.votes.all(votes => votes == 0) {
+      // Zeros may mean "nothing yet", and then the station's voters could still overturn a call.
+      nobody_voted = note_column is some(column) and unspaced(sheet.cell(column)) == "nobodyvoted"
+      if not nobody_voted {
+        fail sheet.invalid(
+          "station \"{listed.name}\" has no votes and none spoiled. Leave the row out if nothing "
+            + "is counted yet, or else write \"nobody voted\" as its note"
+        )
+      }
+    }
+
+    reports.push(Report { time: moment, station, ballots })
     lines.push(sheet.reader.line)
   }
 
@@ -97,10 +111,13 @@ fn name_key(name: Str) -> Text {
   key
 }
 
+// What's left of some words without their case and spacing.
+fn unspaced(text: Str) -> Text { unicode.words(name_key(text)).join("") }
+
 // Whether a heading is for a figure, such as "Total votes", that would skew a call as a candidate.
 fn is_figure(heading: Str) -> Bool {
-  unspaced = unicode.words(name_key(heading)).join("")
-  figure_words.any(word => unspaced.strip_prefix(word) is some("" | "votes" | "ballots"))
+  letters = unspaced(heading)
+  figure_words.any(word => letters.strip_prefix(word) is some("" | "votes" | "ballots"))
 }
 
 spec fn is_misdated(rows: [Report], row: Int, above: Int) -> Bool {

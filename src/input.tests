@@ -110,7 +110,7 @@ test "a station is never lost in a note" (heading: Note, notes: List<Note>, colu
 test "a report is never lost in a note" (notes: List<Note>, column: u8) {
   var file = row_with("note", column, "time,station,Ana,Bo")
   for at, note in notes {
-    file.add(row_with(note.typed, column, "2026-11-08 20:00,Mill,{at},0"))
+    file.add(row_with(note.typed, column, "2026-11-08 20:00,Mill,{at},1"))
   }
 
   election = parse(file) catch _ {
@@ -195,7 +195,7 @@ fn Call.ms(self) -> Int {
 fn Call.row(self, votes: Int) -> Text {
   written = time.format(Moment.from_ms(@ms())).trim_suffix("Z")
   gap = if @has_gap_below { "\n" } else { "" }
-  "{written},{@station()},{votes},0,{Note.plain.typed}\n{gap}"
+  "{written},{@station()},{votes},1,{Note.plain.typed}\n{gap}"
 }
 
 test "a row never loses to one above it that's dated over six hours later" (calls: List<Call>) {

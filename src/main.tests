@@ -220,9 +220,9 @@ test "the extremes of time and size can be drawn" with scenarios {
     write_file(
       "reports",
       """
-        time,station,Ana,Bo
-        0000-01-01 00:00,Mill,{most},{most}
-        9999-12-31 23:59,Mill,{votes},0
+        time,station,Ana,Bo,note
+        0000-01-01 00:00,Mill,{most},{most},
+        9999-12-31 23:59,Mill,{votes},0,{if votes == 0 { "nobody voted" } else { "" }}
         """,
     )
     ran = run_command("stations reports")

@@ -70,7 +70,9 @@ pub fn Night.reports_file(self) -> Text {
     spoiled = if is_careless and row.spoiled == 0 { "" } else { "{row.spoiled}" }
     votes = row.votes.map(each => "{each}").join(",")
     date = if row.minute < 4 { "2026-11-08" } else { "2026-11-09" }
-    file.add("{station},{spoiled},{votes},{at},{date} {clock(row.minute)}\n")
+    is_empty = row.votes.sum() + row.spoiled == 0 and @stations[row.station].registered > 0
+    note = if is_empty { "nobody voted" } else { "{at}" }
+    file.add("{station},{spoiled},{votes},{note},{date} {clock(row.minute)}\n")
   }
 
   file
