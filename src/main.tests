@@ -823,3 +823,28 @@ test "zeros count if nobody voted, nobody could, or some ballots were spoiled" w
       """
   })
 }
+
+test "of two corrections in one minute, hovering names both" with scenarios {
+  with_tool(() => {
+    reports = """
+      time,station,Ana,Bo,note
+      2026-11-08 20:05,Mill,85,10,
+      2026-11-08 20:10,Quay,5,5,
+      2026-11-08 20:30,Mill,58,10,"heard ""85"", twice"
+      2026-11-08 20:30,Quay,5,6,
+      """
+    expect redraw(reports, "{mill_and_quay}Farm,South,60\n").stderr == """
+      20:10 Ana is certain to win
+      20:30 Call withdrawn by a correction
+      No result is certain yet
+        Ana: 79.7%, can finish 45.3% to 88.5%
+        Bo: 20.3%, can finish 11.5% to 54.7%
+
+      """
+
+    picture = Picture(read_file("chart.svg") else "")
+    mark = picture.labels("◆")[0]
+    expect picture.hover(mark, each(-3.0, 0.0, 3.0)) == "20:30 · Mill\n20:30 · Quay"
+    expect picture.beside(mark, "text").last()?.text == "2 reports"
+  })
+}

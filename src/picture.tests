@@ -132,6 +132,36 @@ pub fn Picture.paint_at(self, label: Shape, x: F64) -> Shape {
     else panic("the paper is under everything")
 }
 
+// Whether a pointer at `spot` is over this shape. A symbol is taken to fill its font's square, and
+// a dashed line to have no gaps. Only rectangles, centered text and upright lines are looked at.
+fn Shape.is_under(self, spot: Spot) -> Bool {
+  match @tag {
+    "rect" => {
+      patch = @patch()
+      (patch.color != "none" or @get("pointer-events") == "all")
+        and patch.left <= spot.x < patch.right
+        and patch.top <= spot.y < patch.bottom
+    }
+    "text" => {
+      size = @number("font-size")
+      @get("text-anchor") == "middle"
+        and (spot.x - @x()).abs() <= size / 2.0
+        and @y() - size <= spot.y <= @y()
+    }
+    "polyline" => @corners() is [top, bottom]
+      and top.x == bottom.x
+      and (spot.x - top.x).abs() <= @number("stroke-width") / 2.0
+      and top.y <= spot.y <= bottom.y
+    else => false
+  }
+}
+
+// The tooltip that's shown with the pointer on the middle of a mark, or `right` of that.
+pub fn Picture.hover(self, mark: Shape, right: F64 = 0.0) -> Text {
+  spot = Spot { x: mark.x() + right, y: mark.y() - 5.0 }
+  @shapes.last_where(shape => shape.is_under(spot))?.tooltip else ""
+}
+
 // The lines that run across the plot.
 fn Picture.rules(self) -> List<Shape> {
   @shapes.filter(shape => shape.corners() is [from, to] and from.y == to.y and from.x < to.x)
