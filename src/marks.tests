@@ -1,3 +1,4 @@
+import ./chart { chart }
 import ./model { Night, Row, Turn, Verdict }
 import ./picture { Picture, picture_of, precision }
 import ./samples { at_minute, election_with, report }
@@ -103,8 +104,11 @@ test "each change has a line through every panel at its minute, and a flag on it
 fn expect_lane(picture: Picture, name: Str, symbol: Str, rows: [Row]) {
   marks = picture.labels(symbol)
   in_order = rows.sorted_by(row => row.minute)
-  expect marks.map(mark => mark.tooltip)
-    == in_order.map(row => "{model.clock(row.minute)} · Station {row.station}")
+  expect marks.map(mark => picture.hover(mark)) == in_order.map(row => {
+    together = in_order.filter(other => other.minute == row.minute)
+    together.map(other => "{model.clock(other.minute)} · Station {other.station}").join("\n")
+  })
+
   for at, mark in marks { expect picture.x_of(in_order[at].minute) == mark.x() }
 
   if rows.is_empty() {
@@ -128,4 +132,59 @@ test "each correction and each impossible report is marked at its minute" (seed:
   expect_lane(picture, "Corrections", "◆", corrections)
   impossible = night.rows.filter(row => night.is_impossible(row))
   expect_lane(picture, "More votes than voters", "×", impossible)
+}
+
+// A night of ten hours, in which a minute is just over a pixel. After each gap, another station
+// corrects itself to more votes than voters, while the first one makes or withdraws a call.
+fn crowded_night(gaps: [Duration]) -> Election {
+  var reports: List<Report> = [report(0, 0, [9, 5, 5]), report(600, 1, [1, 0, 0])]
+  var time = at_minute(100)
+  for at, gap in gaps {
+    time += gap
+    reports.push(report(0, at + 2, [1, 0, 0]))
+    reports.push(Report { ..report(0, at + 2, [2, 0, 0]), time })
+    reports.push(Report { ..report(0, 0, [if at % 2 == 0 { 9000 } else { 9 }, 5, 5]), time })
+  }
+
+  election_with([Size(10_000)] + List.filled(gaps.size + 1, Size(1)), reports)
+}
+
+// Returns the tooltips. Each has to name its own mark, among others that overlap it, in time order.
+fn expect_to_reach_every_mark(election: Election) -> List<Text> {
+  picture = Picture(chart(election, replay(election)))
+  var tooltips = List<Text>()
+  for (symbol, reports) in [("◆", election.corrections()), ("×", election.impossible_reports())] {
+    marks = picture.labels(symbol)
+    lines = reports.map(each => "{words.clock(each.time)} · Station {each.station}")
+    expect marks.size == lines.size
+    for at, mark in marks {
+      tooltip = picture.hover(mark)
+      shown = tooltip.lines().map(line => copy line)
+      starts = List.filled_by(shown.size, back => at - back).filter(start => start >= 0)
+      start = starts.first_where(first => lines[first..].first_items(shown.size) == shown)
+      expect start is some(first)
+        and marks[first..first + shown.size].all(other => (other.x() - mark.x()).abs() < 7.0)
+      tooltips.push(tooltip)
+    }
+  }
+
+  tooltips
+}
+
+table Pause | length: Duration {
+  no_time   | 0s
+  instant   | 1ms
+  seconds   | 20s
+  minute    | 1m
+  minutes   | 3m
+  long      | 11m
+}
+
+test "hovering on a mark names its report, however close the others are" (pauses: List<Pause>) {
+  _ = expect_to_reach_every_mark(crowded_night(pauses.map(pause => pause.length)))
+}
+
+test "in a rush of corrections, no tooltip is so long that a browser would cut it" {
+  tooltips = expect_to_reach_every_mark(crowded_night(List.filled(80, each(6s, 15s))))
+  expect tooltips.all(tooltip => tooltip.char_count() <= 1024)
 }
