@@ -66,6 +66,9 @@
   a CR outside quotes, get the same advice.
 - No number, and no total of registered voters, may be above 2^56, so that sums stay exact.
 - Only the last eight changes of call get a flag. Earlier ones have a line and a tooltip.
+- Marks share a tooltip if they're within six pixels of the first, until it has twelve lines. Those
+  in one pixel always share, and a browser may cut a tooltip of more than about 1,000 characters.
+  Near a mark, its tooltip is shown in place of that of a call's line.
 - A worst finish is rounded down and a best finish up, to a tenth of a percent. So a winner by one
   vote can show "worst 50.0%", and the line under the headline gives the whole votes.
 - A region's "% in" is rounded down. No region is underrepresented before a station is counted.

@@ -11,7 +11,8 @@ are underrepresented so far.
     tmp/main demo/stations.csv demo/runoff.csv --places 2 --out tmp/places.svg
 
 A summary goes to standard error, and names the stations that need a call back. In a browser, hover
-over a correction to see its station.
+over a mark under "Corrections" or "More votes than voters" to see its time and station. Marks that
+overlap may share a tooltip, which has a line for each report, in time order.
 
 ## Who goes through
 `--places N` gives the number of places in the runoff, 2 or more. Each candidate then has a standing:
@@ -127,6 +128,8 @@ and that nothing crashes.
 - The SVG for those files is read back by its own axes and legend (src/picture.tests). Just before
   and after each minute, every band, share, strip and the "Result certain" bar has to agree with the
   model, to 0.15 of a pixel. So do the headings, the figures, and the flags and marks.
+- With reports from no time to minutes apart, the tooltip that's on top at each mark has to name that
+  mark's report (src/marks.tests).
 - With `--places`, the summary has to match that model too, and so do the bars, their tooltips and
   the chart's words (src/places.tests). The calls, bands and strips pass the same checks as without.
 - The chart is byte for byte the same without the rows that were ignored, and the summary gives their

@@ -35,12 +35,14 @@ pub fn chart(election: Election, timeline: Timeline, race: Race? = none) -> Text
   page.y += 18.0 + marks.flags_height(flags)
   top = page.y
   page.add(marks.call_lane(election, changes, axis, page.y), marks.lane_height)
+  var tooltips: Html = ""
   for (name, symbol, reports) in [
     ("Corrections", "◆", election.corrections()),
     ("More votes than voters", "×", election.impossible_reports()),
   ] {
     if reports.is_empty() { continue }
-    page.add(marks.report_lane(election, name, symbol, reports, axis, page.y), marks.lane_height)
+    tooltips.add(marks.report_tooltips(election, reports, axis, page.y))
+    page.add(marks.report_lane(name, symbol, reports, axis, page.y), marks.lane_height)
   }
 
   page.y += 14.0
@@ -53,6 +55,7 @@ pub fn chart(election: Election, timeline: Timeline, race: Race? = none) -> Text
 
   // The marks pass over the bands and the strips, and under the times between them.
   page.add(marks.draw(election, changes, flags, axis, top, page.y), 0.0)
+  page.add(tooltips, 0.0)
   page.add(times_under_bands, 0.0)
   page.add(axis.labels(page.y), 52.0)
   page.add(strips.legend(page.y), 34.0)

@@ -160,7 +160,7 @@ test "no label or panel is painted over, and every label stands out" (seed: u64)
       beneath = patches.last_where(patch => patch.covers(spot)) else panic("it's off the paper")
       expect contrast(shape.get("fill"), beneath.color) >= 3.0
       labels.push(spot)
-    } else if shape.tag == "rect" {
+    } else if shape.tag == "rect" and shape.get("fill") != "none" {
       patch = shape.patch()
       expect not labels.any(spot => patch.covers(spot))
 

@@ -40,6 +40,9 @@ pub fn Font.shorten(self, words: Str, room: F64) -> Text {
 
 pub fn px(length: F64) -> Text { length.to_fixed(1) }
 
+// The left edge of the pixel that `x` is in, once `px` has rounded it.
+pub fn pixel(x: F64) -> F64 { (px(x).to_float() else panic("px writes a number")).floor() }
+
 pub fn text(
   x: F64,
   y: F64,
@@ -62,6 +65,15 @@ pub fn side_name(y: F64, name: Str, font: Font, color: Str) -> Html {
 
 pub fn with_tooltip(tooltip: Str, shape: Html) -> Html {
   "<g><title>{tooltip}</title>{shape}</g>\n"
+}
+
+// A rectangle that paints nothing, but has a tooltip.
+pub fn hover_area(tooltip: Str, x: F64, y: F64, width: F64, height: F64) -> Html {
+  area: Html = """
+    <rect x="{px(x)}" y="{px(y)}" width="{px(width)}" height="{px(height)}" fill="none"
+      pointer-events="all"/>
+    """
+  with_tooltip(tooltip, area)
 }
 
 // Fades what a correction took back.
