@@ -1,6 +1,7 @@
 import ./chart { chart }
 import ./model { Night, Row, Turn, Verdict }
 import ./picture { Picture, picture_of, precision }
+import ./race { Race }
 import ./samples { at_minute, election_with, report }
 import ./timeline { replay }
 
@@ -187,4 +188,11 @@ test "hovering on a mark names its report, however close the others are" (pauses
 test "in a rush of corrections, no tooltip is so long that a browser would cut it" {
   tooltips = expect_to_reach_every_mark(crowded_night(List.filled(80, each(6s, 15s))))
   expect tooltips.all(tooltip => tooltip.char_count() <= 1024)
+}
+
+test "a stretch of a bar is never drawn with no width, however soon the next begins" {
+  election = crowded_night(List.filled(40, each(1ms, 1s, 2s, 3s)))
+  timeline = replay(election)
+  picture = Picture(chart(election, timeline, Race(timeline, 2)))
+  expect picture.shapes.all(shape => shape.tag != "rect" or shape.number("width") > 0.0)
 }

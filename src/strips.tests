@@ -1,6 +1,7 @@
+import ./election { Report }
 import ./model { Night, last_minute }
 import ./picture { Picture, picture_of }
-import ./samples { at_minute, election_with, report }
+import ./samples { Few, at_minute, election_with, report }
 import ./timeline { replay }
 
 // The North has stations 0 and 2, and the South has 1 and 3.
@@ -82,4 +83,51 @@ test "a region with one voter missing is never 100% in" {
   election = election_with([each(999, 9_999, (1 << 56) - 1), 0, 1], [report(0, 0, [0, 0, 0])])
   timeline = replay(election)
   expect draw(election, timeline, Axis(timeline.steps), 0.0).xml().contains(">99.9% in<")
+}
+
+// In ten hours, a pixel is about 47 seconds.
+type Wait = Int where 0 <= it <= 7
+const waits = [1ms, 1s, 2s, 7s, 23s, 47s, 61s, 5m]
+
+// After a wait, one of South's three stations is counted, or is outstanding again. That's done
+// `times` times over, so South can change its shade many times in a pixel, or once in many.
+data Burst { wait: Wait, station: Few, times: Times }
+type Times = Int where 1 <= it <= 100
+
+fn restless_south(bursts: [Burst]) -> Election {
+  var reports: List<Report> = [report(0, 0, [1, 1, 1]), report(600, 2, [1, 1, 1])]
+  var time = at_minute(1), is_in = [false, false, false]
+  for burst in bursts {
+    for _ in 0..burst.times {
+      time += waits[burst.wait]
+      is_in[burst.station] = not is_in[burst.station]
+      votes: Size = if is_in[burst.station] { 1 } else { 99 }
+      reports.push(Report { ..report(0, 2 * burst.station + 1, [votes, 0, 0]), time })
+    }
+  }
+
+  election_with([70, 15, 30, 35, 0, 50], reports)
+}
+
+test "each pixel of a strip has a shade that its region had in that pixel" (bursts: List<Burst>) {
+  election = restless_south(bursts)
+  timeline = replay(election)
+  axis = Axis(timeline.steps)
+  picture = Picture(draw(election, timeline, axis, 0.0).xml())
+  for region, stretches in regions.stretches_by_region(election, timeline.steps) {
+    row = picture.beside(picture.label(election.regions[region]), "rect").map(rect => rect.patch())
+    changes = stretches.map(stretch => axis.x(stretch.since))
+    shades = [Shortfall.even] + stretches.map(stretch => stretch.shortfall)
+    var left = plot_left
+    while left < plot_right {
+      first = changes.partition_point(x => x <= left)
+      had = shades[first..=changes.partition_point(x => x < left + 1.0)]
+      for x in [left + 0.01, left + 0.5, left + 0.99] {
+        paint = row.last_where(patch => patch.left < x < patch.right)?.color
+        expect had.any(shade => paint == color(shade))
+      }
+
+      left += 1.0
+    }
+  }
 }
