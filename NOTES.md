@@ -18,7 +18,8 @@
    outstanding.
 6. Only a correction can widen a band or withdraw a call.
 7. A region is shown as underrepresented exactly when it has a smaller part of the counted
-   stations' voters than of all the voters.
+   stations' voters than of all the voters. Where its shade changes within a pixel, that pixel has
+   one of the shades that it had there.
 8. A row is never passed over in favor of one above it that's dated more than six hours later.
 9. No heading in README.md's list of figures, such as `total`, is ever counted as a candidate.
 10. A candidate is shown as through, or as out, at exactly the moments when no possible finish could
@@ -29,6 +30,7 @@
 14. A file with no repeats has no report ignored, and no line about them in its summary.
 15. No row is ever hidden inside another.
 16. A row of zeros never counts a station's voters as in, unless its note says that nobody voted.
+17. A region that's short throughout a pixel is shaded there.
 
 ## Other rules
 - A win is more than half of the valid votes. Anything else is a runoff, even exactly half or an
@@ -88,6 +90,8 @@
   candidates are listed in words, they're in the order of the columns.
 - The widths of names are estimates, so a long one can run into the plot, and a flag is cut at about
   150 characters. The tooltips have the whole text.
-- A stretch of a standing's bar is drawn to scale, so a very short one may be too narrow to see.
+- A strip's pixel has the shade that its region had at the middle of that pixel.
+- A stretch of a call's or a standing's bar is drawn to scale, but at least a tenth of a pixel wide.
+  So a very short one may be too narrow to see.
 - It's meant for up to a few hundred regions. Memory grows with the regions times the report times.
 - `--out` refuses to overwrite either input file.

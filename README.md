@@ -108,8 +108,7 @@ It's 2 for a wrong command line or an unreadable file, and 3 if the chart can't 
 
 The proofs cover what's worked out, and not how it's drawn or worded. They begin once the files are
 read and the rows are in time order, so they can't catch a row that was misread. They take it that
-the election has a voter, and say nothing about a run that crashes. REVIEWS.md has known bugs in the
-reading and the drawing, such as a strip that loses its shading in a very large count.
+the election has a voter, and say nothing about a run that crashes.
 
 **Only tested:** reading the files, turning the results into shapes, colors, percentages and words,
 and that nothing crashes.
@@ -126,8 +125,12 @@ and that nothing crashes.
   corrections, repeats, spoiled ballots and rows out of order. The summary has to match it word for
   word.
 - The SVG for those files is read back by its own axes and legend (src/picture.tests). Just before
-  and after each minute, every band, share, strip and the "Result certain" bar has to agree with the
-  model, to 0.15 of a pixel. So do the headings, the figures, and the flags and marks.
+  and after each minute, every band, share and the "Result certain" bar has to agree with the
+  model to 0.15 of a pixel, and every strip to a pixel. So do the headings, the figures, and the
+  flags and marks.
+- Each pixel of a strip has a shade that its region had in that pixel, even if the shade changes many
+  times there (src/strips.tests). So a region that's short all through a count of 100,000 stations
+  is shaded all through it (test/short_all_night.py).
 - With reports from no time to minutes apart, the tooltip that's on top at each mark has to name that
   mark's report (src/marks.tests).
 - With `--places`, the summary has to match that model too, and so do the bars, their tooltips and

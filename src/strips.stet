@@ -50,12 +50,15 @@ fn progress(coverage: Coverage) -> Text {
   "{words.percent(coverage.voters_in, coverage.registered, :floor)} in"
 }
 
+// Each pixel gets the shade that the region had at its middle. With edges on whole pixels, the
+// stretches meet exactly, however short they are.
 fn strip(stretches: [Stretch], axis: Axis, y: F64) -> Html {
   var shapes = svg.rect(plot_left, y, plot_right - plot_left, strip_height, color(:even))
   for at, stretch in stretches {
     if stretch.shortfall == :even { continue }
-    left = axis.x(stretch.since)
-    right = stretches.get(at + 1).map(next => axis.x(next.since)) else plot_right
+    left = axis.x(stretch.since).round()
+    right = stretches.get(at + 1).map(next => axis.x(next.since).round()) else plot_right
+    if left == right { continue }
     shapes.add(svg.rect(left, y, right - left, strip_height, color(stretch.shortfall)))
   }
 

@@ -1,6 +1,6 @@
 import ./election { Report }
 import ./model { Night, last_minute }
-import ./picture { Picture, picture_of }
+import ./picture { Picture, Probe, picture_of }
 import ./samples { Few, at_minute, election_with, report }
 import ./timeline { replay }
 
@@ -32,7 +32,7 @@ test "a shortfall that still holds is shaded to the end of its own region's stri
   timeline = replay(election)
   axis = Axis(timeline.steps)
   picture = draw(election, timeline, axis, 0.0).xml()
-  left = axis.x(at_minute(5))
+  left = axis.x(at_minute(5)).round()
   expect picture.contains(
     svg.rect(left, strip_spacing, plot_right - left, strip_height, color(:severe)).xml()
   )
@@ -54,6 +54,17 @@ fn legend_of(picture: Picture) -> Map<Text, Text> {
   meanings
 }
 
+// The probe's own minute, or two if one ends inside its pixel.
+fn minutes_in_pixel(picture: Picture, probe: Probe) -> List<Int> {
+  for minute in [probe.minute, probe.minute + 1] {
+    if picture.x_of(minute) is some(x) and probe.x.floor() < x < probe.x.floor() + 1.0 {
+      return [minute - 1, minute]
+    }
+  }
+
+  [probe.minute]
+}
+
 test "at every minute, the legend says of each strip what's true of its region" (seed: u64) {
   night = Night(seed)
   picture = picture_of(night, each(none, 2))
@@ -62,7 +73,8 @@ test "at every minute, the legend says of each strip what's true of its region" 
     name = picture.label(region)
     for probe in probes {
       fill = picture.paint_at(name, probe.x).get("fill")
-      expect meanings.get(fill) == night.representation(region, probe.minute)
+      expect minutes_in_pixel(picture, probe)
+        .any(minute => meanings.get(fill) == night.representation(region, minute))
     }
   }
 }
