@@ -848,3 +848,32 @@ test "of two corrections in one minute, hovering names both" with scenarios {
     expect picture.beside(mark, "text").last()?.text == "2 reports"
   })
 }
+
+test "a Turkish name in capitals is the same region, and the same station" with scenarios {
+  with_tool(() => {
+    stations = """
+      station,region,registered
+      Çiğli,İzmir,100
+      Farm,İZMİR,20
+      Nazilli,Aydın,20
+      Kuşadası,AYDIN,100
+      """
+    reports = """
+      time,station,Ana,Bo
+      2026-11-08 20:05,ÇİĞLİ,70,25
+      2026-11-08 20:30,KUŞADASI,60,30
+      """
+    expect redraw(reports, stations).stderr == """
+      20:30 Ana is certain to win
+      Ana is certain to win, since 20:30
+        Ana: 70.3%, can finish 57.7% to 75.6%
+        Bo: 29.7%, can finish 24.4% to 42.3%
+
+      """
+
+    picture = Picture(read_file("chart.svg") else "")
+    strips = picture.texts().filter(label => label.text.ends_with("% in"))
+    expect strips.flat_map(label => picture.beside(label, "text").map(name => name.text))
+      == ["İzmir", "Aydın"]
+  })
+}
