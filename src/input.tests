@@ -273,7 +273,11 @@ test "wherever names are matched, a run of spaces, tabs and no-break spaces is o
   one = "Old{first[0].typed}Mill{first[1].typed}Été"
   other = "OLD{second[0].typed}MILL{second[1].typed}ÉTÉ"
   is_same = first.map(gap => copy gap.counts_as) == second.map(gap => copy gap.counts_as)
+  expect_to_match(one, other, is_same)
+}
 
+// Tries two spellings as regions, as stations, in a report, and as headings of both files.
+fn expect_to_match(one: Text, other: Text, is_same: Bool) {
   regions = parse_stations("station,region,registered\nA,{one},1\nB,{other},1").regions
   expect regions == if is_same { [one][..] } else { [one, other][..] }
 
@@ -288,6 +292,42 @@ test "wherever names are matched, a run of spaces, tabs and no-break spaces is o
   ] {
     expect problem.starts_with(if is_same { "two columns are called" } else { "no problem" })
   }
+}
+
+table Letter             | typed: Str | counts_as: Str {
+  small                  | "i"        | "i"
+  capital                | "I"        | "i"
+  dotted_capital         | "İ"        | "i"
+  dotless                | "ı"        | "i"
+  capital_and_dot        | "I\u{307}" | "i"
+  small_and_dot          | "i\u{307}" | "i"
+  circumflex             | "î"        | "î"
+  dotless_and_circumflex | "ı\u{302}" | "î"
+  dotted_and_circumflex  | "İ\u{302}" | "î"
+  other_dotted_letter    | "ż"        | "ż"
+  other_letter           | "z"        | "z"
+}
+
+test "wherever names are matched, i, I, İ and ı are one letter" {
+  (first, second) = (each(Letter.all), each(Letter.all))
+  expect_to_match(
+    "{first.typed}ğd{first.typed}r",
+    "{second.typed}ĞD{second.typed}R",
+    first.counts_as == second.counts_as,
+  )
+}
+
+test "a heading that we know may have any of those letters" {
+  i = each("i", "I", "İ", "ı")
+  register = parse_stations("STAT{i}ON,REG{i}ON,REG{i}STERED\nMill,North,9")
+  reports = "T{i}ME,STAT{i}ON,SPO{i}LED,Al{i},Bo\n2026-11-08 20:00,M{i}ll,3,1,2"
+  election = parse_reports(reports, register)
+  expect election.candidates == ["Al{i}", "Bo"] and election.reports[0].ballots.spoiled == 3
+  expect problem_in(stations, "time,station,Ana,Bo,{i}nval{i}d").contains("isn't a candidate")
+}
+
+test "a duplicate heading keeps its spelling in the message" {
+  expect problem_in(stations, "time,station,AYDIN,Aydın") == `two columns are called "aydın"`
 }
 
 table Remark  | typed: Str                   | says_nobody_voted: Bool {
