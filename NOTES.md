@@ -53,8 +53,8 @@
 - A time is shown with its day if the reports that aren't ignored span 24 hours, and its year if
   they span 365 days.
 - Names and headings match whatever their case and the spaces around them, and a run of spaces,
-  tabs and no-break spaces counts as one space. Two stations or two headings that match are refused
-  as duplicates.
+  tabs and no-break spaces counts as one space. `i`, `I`, `İ` and `ı` are one letter, so two names
+  that differ only in those match. Two stations or two headings that match are refused as duplicates.
 - A name is shown as it was typed, and a region as it was typed first.
 - A figure's heading is refused with any spacing or none, as in `TotalVotes` or `Turn out`.
 - A station may have no registered voters, but the whole election has to have some.

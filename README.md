@@ -34,6 +34,9 @@ Both are CSV in UTF-8, with each row on one line. A quoted cell may have commas 
 But a file is refused if any cell or heading has a line break inside it, even an honest note, since
 two stray quotes could be hiding the rows between them.
 
+Names and headings match whatever their case, and `i`, `I`, `İ` and `ı` count as one letter, so `AYDIN`
+is `Aydın`. Names are shown as they were typed.
+
 The stations file lists every station, even those that haven't reported:
 
     station,region,registered
@@ -119,8 +122,8 @@ and that nothing crashes.
 - With times drawn over a whole day, a file is refused just when a row is misdated, and the message
   has the right station and lines (src/input.tests).
 - Every heading in the list of figures is refused, in several cases and spacings (src/input.tests).
-- Names that differ in their runs of spaces, tabs and no-break spaces match, everywhere in both files
-  (src/input.tests).
+- Names that differ in their runs of spaces, tabs and no-break spaces, or in those four letters,
+  match everywhere in both files (src/input.tests).
 - A model that tries every finish (src/model.tests) writes the two files for small elections, with
   corrections, repeats, spoiled ballots and rows out of order. The summary has to match it word for
   word.

@@ -104,11 +104,21 @@ pub fn parse_reports(text: Str, take register: Register) -> Election {
   Election { candidates, regions: register.regions, stations: register.stations, reports }
 }
 
-// Two names or headings match if they have the same key.
+// Two names or headings match if they have the same key. Turkish pairs i with İ and ı with I, so
+// all four are one letter.
 fn name_key(name: Str) -> Text {
-  var key = unicode.name_key(name).replace("\t", " ").replace("\u{a0}", " ")
-  while key.contains("  ") { key = key.replace("  ", " ") }
-  key
+  key = plain_spelling(name)
+  if key.is_ascii() { return key }
+
+  // In lower case, İ is an i and a separate dot. Without that, the i may join up with an accent.
+  unicode.nfc(key.replace("ı", "i").replace("i\u{307}", "i"))
+}
+
+// A name in lower case, with single spaces.
+fn plain_spelling(name: Str) -> Text {
+  var plain = unicode.name_key(name).replace("\t", " ").replace("\u{a0}", " ")
+  while plain.contains("  ") { plain = plain.replace("  ", " ") }
+  plain
 }
 
 // What's left of some words without their case and spacing.
@@ -164,7 +174,10 @@ fn Sheet.new(text: Str) -> Sheet {
   for at, heading in reader.names {
     key = name_key(heading)
     if key.is_empty() { fail Invalid { message: "column {at + 1} has no heading" } }
-    if columns.has(key) { fail Invalid { message: "two columns are called \"{key}\"" } }
+    if columns.has(key) {
+      fail Invalid { message: "two columns are called \"{plain_spelling(heading)}\"" }
+    }
+
     columns[key] = at
   }
 
