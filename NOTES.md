@@ -1,11 +1,7 @@
 # Notes
 
 ## Open questions
-- **Is it right to keep a repeat that takes a station back to earlier figures?** Say that Mill
-  reports 58 for Ana, then 85, and then 58 again. The ticket on repeats would ignore the third
-  report. But Mill would then count with 85, and Ana could be called the winner on figures that were
-  taken back. That breaks rules 1 and 4, so the report is kept, as a correction. The cost is that a
-  volunteer who phones in stale figures still undoes a correction.
+None.
 
 ## Rules that must always hold
 1. A win or a runoff is never called while the voters at the missing stations could overturn it,
@@ -53,8 +49,8 @@
 - A time is shown with its day if the reports that aren't ignored span 24 hours, and its year if
   they span 365 days.
 - Names and headings match whatever their case and the spaces around them, and a run of spaces,
-  tabs and no-break spaces counts as one space. `i`, `I`, `İ` and `ı` are one letter, so two names
-  that differ only in those match. Two stations or two headings that match are refused as duplicates.
+  tabs and no-break spaces counts as one space. `i`, `I`, `İ` and `ı` are one letter. Two stations
+  or two headings that match are refused as duplicates.
 - A name is shown as it was typed, and a region as it was typed first.
 - A figure's heading is refused with any spacing or none, as in `TotalVotes` or `Turn out`.
 - A station may have no registered voters, but the whole election has to have some.

@@ -12,7 +12,8 @@ are underrepresented so far.
 
 A summary goes to standard error, and names the stations that need a call back. In a browser, hover
 over a mark under "Corrections" or "More votes than voters" to see its time and station. Marks that
-overlap may share a tooltip, which has a line for each report, in time order.
+overlap may share a tooltip, which has a line for each report, in time order. A browser may
+cut that short if dozens of reports fall in one pixel.
 
 ## Who goes through
 `--places N` gives the number of places in the runoff, 2 or more. Each candidate then has a standing:
@@ -34,8 +35,8 @@ Both are CSV in UTF-8, with each row on one line. A quoted cell may have commas 
 But a file is refused if any cell or heading has a line break inside it, even an honest note, since
 two stray quotes could be hiding the rows between them.
 
-Names and headings match whatever their case, and `i`, `I`, `İ` and `ı` count as one letter, so `AYDIN`
-is `Aydın`. Names are shown as they were typed.
+Names and headings match whatever their case, and `i`, `I`, `İ` and `ı` count as one letter, so
+`AYDIN` is `Aydın`. Names are shown as they were typed.
 
 The stations file lists every station, even those that haven't reported:
 
@@ -78,7 +79,11 @@ It's 2 for a wrong command line or an unreadable file, and 3 if the chart can't 
 - A time that's wrong by a few hours, or wrong on a station's only row, isn't noticed.
 - In a file that's newest first, a correction with the same time as its report loses.
 - Stale figures that are phoned in again after their correction undo it.
+- An overlapping log can undo a correction made at the same time as its report.
+- A file cut inside its last number, or a stations row of totals, isn't noticed.
 - A heading outside the list above, such as `sum`, is taken for a candidate.
+- A column headed `Note` is never a candidate.
+- Curly and straight apostrophes don't match.
 - Only a tab and the ordinary no-break space match a space. Unicode's other spaces, such as the
   narrow no-break space, don't, so one of those inside a name can split a region.
 
@@ -117,20 +122,20 @@ the election has a voter, and say nothing about a run that crashes.
 and that nothing crashes.
 - With stray quotes in any column, and rows with too few cells or too many, every line is read as a
   row or the file is refused. A line break in any cell is refused with its line (src/input.tests).
-- With figures and notes drawn, a file is refused just when it has such a row of zeros as is
-  described above (src/input.tests).
+- With figures and notes drawn, a row of zeros is refused just when its station has voters and its
+  note isn't `nobody voted` (src/input.tests).
 - With times drawn over a whole day, a file is refused just when a row is misdated, and the message
   has the right station and lines (src/input.tests).
 - Every heading in the list of figures is refused, in several cases and spacings (src/input.tests).
-- Names that differ in their runs of spaces, tabs and no-break spaces, or in those four letters,
+- Names that differ in their runs of spaces, tabs and no-break spaces, or in their form of `i`,
   match everywhere in both files (src/input.tests).
 - A model that tries every finish (src/model.tests) writes the two files for small elections, with
   corrections, repeats, spoiled ballots and rows out of order. The summary has to match it word for
   word.
 - The SVG for those files is read back by its own axes and legend (src/picture.tests). Just before
   and after each minute, every band, share and the "Result certain" bar has to agree with the
-  model to 0.15 of a pixel, and every strip to a pixel. So do the headings, the figures, and the
-  flags and marks.
+  model to 0.15 of a pixel, and every strip to a pixel. The headings, the figures, and the flags
+  and marks have to agree too.
 - Each pixel of a strip has a shade that its region had in that pixel, even if the shade changes many
   times there (src/strips.tests). So a region that's short all through a count of 100,000 stations
   is shaded all through it (test/short_all_night.py).
