@@ -12,8 +12,8 @@ are underrepresented so far.
 
 A summary goes to standard error, and names the stations that need a call back. In a browser, hover
 over a mark under "Corrections" or "More votes than voters" to see its time and station. Marks that
-overlap may share a tooltip, which has a line for each report, in time order. A browser may
-cut that short if dozens of reports fall in one pixel.
+overlap may share a tooltip, which has a line for each report, in time order. A browser may cut that
+short if dozens of reports fall in one pixel.
 
 ## Who goes through
 `--places N` gives the number of places in the runoff, 2 or more. Each candidate then has a standing:

@@ -135,7 +135,7 @@ test "each correction and each impossible report is marked at its minute" (seed:
   expect_lane(picture, "More votes than voters", "×", impossible)
 }
 
-// A night of ten hours, in which a minute is just over a pixel. After each gap, another station
+// A night of at least ten hours, so a minute is about a pixel. After each gap, another station
 // corrects itself to more votes than voters, while the first one makes or withdraws a call.
 fn crowded_night(gaps: [Duration]) -> Election {
   var reports: List<Report> = [report(0, 0, [9, 5, 5]), report(600, 1, [1, 0, 0])]
@@ -156,7 +156,7 @@ fn expect_to_reach_every_mark(election: Election) -> List<Text> {
   var tooltips = List<Text>()
   for (symbol, reports) in [("◆", election.corrections()), ("×", election.impossible_reports())] {
     marks = picture.labels(symbol)
-    lines = reports.map(each => "{words.clock(each.time)} · Station {each.station}")
+    lines = reports.map(each => "{words.when(election, each.time)} · Station {each.station}")
     expect marks.size == lines.size
     for at, mark in marks {
       tooltip = picture.hover(mark)
@@ -183,6 +183,11 @@ table Pause | length: Duration {
 
 test "hovering on a mark names its report, however close the others are" (pauses: List<Pause>) {
   _ = expect_to_reach_every_mark(crowded_night(pauses.map(pause => pause.length)))
+}
+
+test "in a count of over a day, each line of a shared tooltip has its day" {
+  expect expect_to_reach_every_mark(crowded_night([24h]))[0]
+    == "2 Jan 01:40 · Station 2\n2 Jan 01:40 · Station 0"
 }
 
 test "in a rush of corrections, no tooltip is so long that a browser would cut it" {
