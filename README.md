@@ -35,8 +35,9 @@ Both are CSV in UTF-8, with each row on one line. A quoted cell may have commas 
 But a file is refused if any cell or heading has a line break inside it, even an honest note, since
 two stray quotes could be hiding the rows between them.
 
-Names and headings match whatever their case, and `i`, `I`, `İ` and `ı` count as one letter, so
-`AYDIN` is `Aydın`. Names are shown as they were typed.
+Names and headings match whatever their case and the spaces around them, and a run of spaces counts
+as one. `i`, `I`, `İ` and `ı` count as one letter, so `AYDIN` is `Aydın`. Two stations or two
+headings that match are refused as duplicates. Names are shown as they were typed.
 
 The stations file lists every station, even those that haven't reported:
 
@@ -57,9 +58,10 @@ The reports file has a row for each phone call. `spoiled` and `note` are optiona
 Here Ana is certain to win at 20:05, and the correction withdraws that at 20:30.
 
 - A station's later report replaces its earlier one. If two have the same time, the lower row counts.
-- A repeat, which has the same votes and `spoiled` as an earlier report from its station, is ignored.
-  It leaves no trace in the chart, and the summary's last line says how many there were. But one
-  that takes its station back to earlier figures, as in 58, 85 and then 58 again, is a correction.
+- A repeat, which has the same votes and `spoiled` as an earlier report from its station, is ignored,
+  whatever its note. It leaves no trace in the chart, and the summary's last line says how many there
+  were, if any. But one that takes its station back to earlier figures, as in 58, 85 and then 58
+  again, is a correction.
 - Rows may come in any order, so logs can be joined. But the file is refused if a row's time is more
   than six hours before that of a row above it for the same station, since it may be misdated.
 - A column for some other figure is refused: `total`, `valid`, `invalid`, `blank`, `spoilt`,
@@ -73,7 +75,8 @@ Here Ana is certain to win at 20:05, and the correction withdraws that at 20:30.
 - Times have a date, optional seconds and no time zone. If the clocks change, keep to the old time.
 
 The exit code is 1 for a mistake in a file, such as an unknown station, and then nothing is drawn.
-It's 2 for a wrong command line or an unreadable file, and 3 if the chart can't be saved.
+It's 2 for a wrong command line, an unreadable file or an `--out` that would overwrite either input
+file, and 3 if the chart can't be saved.
 
 ## Slips that aren't caught
 - A time that's wrong by a few hours, or wrong on a station's only row, isn't noticed.

@@ -120,7 +120,9 @@ pub fn stretches_by_region(election: Election, steps: [Step]) -> List<List<Stret
   by_region
 }
 
-// Rule 7, from the reports to the stretches. Every figure in it is added up from the stations.
+// A region is shaded exactly while it has a smaller part of the counted stations' voters than of
+// all the voters. This goes from the reports to the stretches, and adds up every figure from the
+// stations.
 pub proof fn shaded_exactly_while_underrepresented(election: Election, region: Size, time: Moment) {
   require region < election.regions.size, replay(election) returns _
   require stretches_by_region(election, replay(election).steps) returns _
