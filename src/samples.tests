@@ -1,6 +1,23 @@
 // Small elections for the tests to share.
 import ./election { Ballots, Election, Report, Station }
 
+// A stations file, given the voters at Mill and at Quay.
+pub fn stations_with(mill: Int, quay: Int) -> Text {
+  "station,region,registered\nMill,North,{mill}\nQuay,South,{quay}\n"
+}
+
+pub const mill_and_quay = stations_with(mill: 100, quay: 50)
+pub const mill_quay_and_farm = "{mill_and_quay}Farm,South,10\n"
+
+// A win is called and withdrawn, and then a runoff is called. Farm has more votes than voters.
+pub const eventful_reports = """
+  time,station,Ana,Bo,Cy
+  2026-11-08 20:00,Mill,85,10,5
+  2026-11-08 20:10,Farm,9,9,9
+  2026-11-08 20:30,Mill,50,10,5
+  2026-11-08 21:00,Quay,1,25,24
+  """
+
 pub fn at_minute(minute: Int) -> Moment { Moment.epoch() + 1m * minute }
 
 pub fn report(minute: Int, station: Size, take votes: List<Size>) -> Report {
