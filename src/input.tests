@@ -74,6 +74,23 @@ test "a time needs a real date, and no time zone" {
     == "line 2: \"time\" should be a local time such as 2026-11-08 20:05, not \"{written}\""
 }
 
+// Each case mends the mistake that the one above it was refused for.
+test "of several mistakes in the headings or in one row, the same one is always given" {
+  (headings, row, problem) = each(
+    ("total", "", `there's no "time" column`),
+    ("total,time", "", `there's no "station" column`),
+    ("total,time,station", "", `column "total" isn't a candidate`),
+    ("time,station", "late,Key", "at least two candidates"),
+    ("time,spoiled,Ana,Bo,station", "late,z,x,y,Key", `station "Key" isn't in the list`),
+    ("time,spoiled,Ana,Bo,station", "late,z,x,y,Mill", `"Ana" should be a whole number`),
+    ("time,spoiled,Ana,Bo,station", "late,z,0,y,Mill", `"Bo" should be a whole number`),
+    ("time,spoiled,Ana,Bo,station", "late,z,0,0,Mill", `"spoiled" should be a whole number`),
+    ("time,spoiled,Ana,Bo,station", "late,0,0,0,Mill", `"time" should be a local time`),
+    ("time,spoiled,Ana,Bo,station", "2026-11-08 20:00,0,0,0,Mill", "no votes and none spoiled"),
+  )
+  expect problem_in(stations, "{headings}\n{row}").contains(problem)
+}
+
 table Note       | typed: Str                                  | may_be_refused: Bool {
   plain          | "bad line"                                  | false
   with_commas    | `"said 4, 5, 6, 7, 8"`                      | false

@@ -68,6 +68,14 @@ test "the summary tells the story of the night" with scenarios {
     """
 }
 
+test "before any report, anyone can finish anywhere" with scenarios {
+  expect run_on("time,station,Ana,Bo\n").summary() == """
+    No reports yet
+      Ana: –, can finish 0.0% to 100.0%
+      Bo: –, can finish 0.0% to 100.0%
+    """
+}
+
 test "a count isn't all in while a station with no voters stays outstanding" with scenarios {
   ran = run_on(
     "time,station,Ana,Bo\n2026-11-08 20:05,Mill,60,20\n2026-11-08 20:10,Post,0,500\n",
@@ -145,6 +153,21 @@ test "days are named as soon as the clock could mean two moments" with scenarios
   expect ran.summary().contains(told)
 }
 
+test "every time in the summary has its day, once one does" with scenarios {
+  reports = """
+    time,station,Ana,Bo
+    2026-11-08 20:05,Mill,85,10
+    2026-11-09 20:05,Mill,10,85
+    """
+  expect run_on(reports).summary() == """
+    8 Nov 20:05 Ana is certain to win
+    9 Nov 20:05 Call reversed by a correction. Bo is certain to win
+    Bo is certain to win, since 9 Nov 20:05
+      Ana: 10.5%, can finish 6.8% to 41.4%
+      Bo: 89.5%, can finish 58.6% to 93.2%
+    """
+}
+
 test "a call and its withdrawal never read as the same time" with scenarios {
   (written, called, withdrawn) = each(
     ("2026-11-08 20:05:00.9", "20:05", "20:05:00.900"),
@@ -182,6 +205,42 @@ test "a mistake in the reports leaves the last chart as it was" with scenarios {
   expect ran.refusal() == "reports: line 6: station \"Mil\" isn't in the list of stations"
 }
 
+test "files that a spreadsheet saved are read as they are" with scenarios {
+  stations =
+    "\u{feff}Registered,phone,Station,Region\r\n100,555 0101,Mill,North\r\n50,,Quay,South\r\n"
+  reports = "\u{feff}Ana,\"Bo, Jr\",Cy,STATION,Time\r\n"
+    + "45,30,20,Mill,2026-11-08T20:05:30\r\n"
+    + ",,,,\r\n"
+    + "25,10,10,Quay,2026-11-08T20:30:07.25\r\n"
+  expect run_on(reports, stations).summary() == """
+    20:30:07.250 A runoff is certain
+    A runoff is certain, since 20:30:07.250
+      Ana: 50.0%, all in
+      Bo, Jr: 28.6%, all in
+      Cy: 21.4%, all in
+    """
+}
+
+test "an empty cell for a candidate isn't a zero" with scenarios {
+  expect run_on("time,station,Ana,Bo\n2026-11-08 20:05,Mill,85,\n").refusal()
+    == `reports: line 2: "Bo" should be a whole number from 0 up, not ""`
+}
+
+test "any other mistake is given before a misdated row, even one below it" with scenarios {
+  reports = """
+    time,station,Ana,Bo
+    2026-11-08 23:50,Mill,85,10
+    2026-11-08 00:10,Mill,58,10
+    2026-11-08 23:55,Key,10,30
+    """
+  expect run_on(reports).refusal() == `reports: line 4: station "Key" isn't in the list of stations`
+}
+
+test "two candidates whose names match are refused" with scenarios {
+  expect run_on("time,station,AYDIN,Aydın\n2026-11-08 20:05,Mill,85,10\n").refusal()
+    == `reports: two columns are called "aydın"`
+}
+
 test "a wrong command line exits with 2" with scenarios {
   with_files(eventful_reports, mill_quay_and_farm, () => {
     ran = run_command(each("stations", "stations reports --outt chart.svg"))
@@ -200,8 +259,14 @@ test "--out saves the chart that would have been printed" with scenarios {
 }
 
 test "the chart never overwrites an input" with scenarios {
+  (file, prefix) = (each("stations", "reports"), each("", "./"))
   with_files(eventful_reports, mill_quay_and_farm, () => {
-    expect run_command("stations reports -o {each("stations", "./reports")}").exit_code == 2
+    expect run_command("stations reports {each("-o", "--out")} {prefix}{file}")
+      == scenarios.CommandResult {
+        exit_code: 2,
+        stderr: "vote-bands: --out would overwrite {file}\n",
+      }
+
     expect read_file("stations") == mill_quay_and_farm and read_file("reports") == eventful_reports
   })
 }
