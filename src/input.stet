@@ -4,6 +4,7 @@ import csv
 import time
 import unicode
 import ./election { Ballots, Election, Report, Station }
+import ./input/names { matching_key, plain_spelling, unspaced_key }
 
 pub data Invalid { message: Text }
 
@@ -27,11 +28,11 @@ pub fn parse_stations(text: Str) -> Register {
   var region_positions = Map<Text, Size>(), voters: Size = 0
   while sheet.next() {
     name = sheet.name(station_column)
-    key = name_key(name)
+    key = matching_key(name)
     if register.positions.has(key) { fail sheet.invalid("station \"{name}\" is listed twice") }
 
     region_name = sheet.name(region_column)
-    region = region_positions.get_or_insert(name_key(region_name), register.regions.size)
+    region = region_positions.get_or_insert(matching_key(region_name), register.regions.size)
     if region == register.regions.size { register.regions.push(region_name) }
 
     registered = sheet.number(registered_column)
@@ -67,7 +68,7 @@ pub fn parse_reports(text: Str, take register: Register) -> Election {
   var reports = List<Report>(), lines = List<Size>()
   while sheet.next() {
     name = sheet.name(station_column)
-    station = register.positions.get(name_key(name))
+    station = register.positions.get(matching_key(name))
       else fail sheet.invalid("station \"{name}\" isn't in the list of stations")
     var ballots = Ballots { votes: candidate_columns.map(column => sheet.number(column)) }
     if spoiled_column is some(column) and not sheet.cell(column).is_empty() {
@@ -78,7 +79,8 @@ pub fn parse_reports(text: Str, take register: Register) -> Election {
     listed = register.stations[station]
     if listed.registered > 0 and ballots.spoiled == 0 and ballots.votes.all(votes => votes == 0) {
       // Zeros may mean "nothing yet", and then the station's voters could still overturn a call.
-      nobody_voted = note_column is some(column) and unspaced(sheet.cell(column)) == "nobodyvoted"
+      nobody_voted =
+        note_column is some(column) and unspaced_key(sheet.cell(column)) == "nobodyvoted"
       if not nobody_voted {
         fail sheet.invalid(
           "station \"{listed.name}\" has no votes and none spoiled. Leave the row out if nothing "
@@ -104,29 +106,9 @@ pub fn parse_reports(text: Str, take register: Register) -> Election {
   Election { candidates, regions: register.regions, stations: register.stations, reports }
 }
 
-// Two names or headings match if they have the same key. Turkish pairs i with İ and ı with I, so
-// all four are one letter.
-fn name_key(name: Str) -> Text {
-  key = plain_spelling(name)
-  if key.is_ascii() { return key }
-
-  // In lower case, İ is an i and a separate dot. Without that, the i may join up with an accent.
-  unicode.nfc(key.replace("ı", "i").replace("i\u{307}", "i"))
-}
-
-// A name in lower case, with single spaces.
-fn plain_spelling(name: Str) -> Text {
-  var plain = unicode.name_key(name).replace("\t", " ").replace("\u{a0}", " ")
-  while plain.contains("  ") { plain = plain.replace("  ", " ") }
-  plain
-}
-
-// What's left of some words without their case and spacing.
-fn unspaced(text: Str) -> Text { unicode.words(name_key(text)).join("") }
-
 // Whether a heading is for a figure, such as "Total votes", that would skew a call as a candidate.
 fn is_figure(heading: Str) -> Bool {
-  letters = unspaced(heading)
+  letters = unspaced_key(heading)
   figure_words.any(word => letters.strip_prefix(word) is some("" | "votes" | "ballots"))
 }
 
@@ -172,7 +154,7 @@ fn Sheet.new(text: Str) -> Sheet {
 
   var columns = Map<Text, Size>()
   for at, heading in reader.names {
-    key = name_key(heading)
+    key = matching_key(heading)
     if key.is_empty() { fail Invalid { message: "column {at + 1} has no heading" } }
     if columns.has(key) {
       fail Invalid { message: "two columns are called \"{plain_spelling(heading)}\"" }

@@ -1,11 +1,5 @@
-const stations = "station,region,registered\nMill,North,100\nQuay,South,50\n"
-
-fn parse(reports: Str) -> Election { parse_reports(reports, parse_stations(stations)) }
-
-fn problem_in(stations_text: Str, reports_text: Str = "time,station,Ana,Bo") -> Text {
-  _ = parse_reports(reports_text, parse_stations(stations_text)) catch e { return e.message }
-  "no problem"
-}
+import ./input/helpers { parse, problem_in, problem_in_report, row_with }
+import ./samples { mill_and_quay }
 
 test "columns come in any order, and names match whatever their case" {
   register =
@@ -40,21 +34,19 @@ test "reports are ordered by time, past midnight too, and then by row" {
 test "a mistake in the stations is refused" {
   expect problem_in("") == `there's no "station" column`
   expect problem_in("station,region,registered") == "there are no registered voters"
-  expect problem_in("{stations}MILL,East,5") == `line 4: station "MILL" is listed twice`
-  expect problem_in("{stations}Farm,,5") == `line 4: "region" should be a name, not ""`
-  expect problem_in("{stations}Farm,East,{1 << 56}") == "line 4: too many voters to add up"
-  expect problem_in("{stations}Farm,East,99999999999999999999")
+  expect problem_in("{mill_and_quay}MILL,East,5") == `line 4: station "MILL" is listed twice`
+  expect problem_in("{mill_and_quay}Farm,,5") == `line 4: "region" should be a name, not ""`
+  expect problem_in("{mill_and_quay}Farm,East,{1 << 56}") == "line 4: too many voters to add up"
+  expect problem_in("{mill_and_quay}Farm,East,99999999999999999999")
     == `line 4: "registered" should be a smaller number, not "99999999999999999999"`
 }
 
 test "a mistake in the reports' headings is refused" {
-  expect problem_in(stations, "time,station,Ana,spoiled")
+  expect problem_in(mill_and_quay, "time,station,Ana,spoiled")
     == "there have to be columns for at least two candidates"
-  expect problem_in(stations, "time,station,Ana,ANA") == `two columns are called "ana"`
-  expect problem_in(stations, "time,station,Ana,Bo,") == "column 5 has no heading"
+  expect problem_in(mill_and_quay, "time,station,Ana,ANA") == `two columns are called "ana"`
+  expect problem_in(mill_and_quay, "time,station,Ana,Bo,") == "column 5 has no heading"
 }
-
-fn problem_in_report(row: Str) -> Text { problem_in(stations, "time,station,Ana,Bo\n{row}") }
 
 test "a report from an unknown station, or with a cell missing, is refused" {
   expect problem_in_report("2026-11-08 20:00,Mil,1,2")
@@ -88,7 +80,7 @@ test "of several mistakes in the headings or in one row, the same one is always 
     ("time,spoiled,Ana,Bo,station", "late,0,0,0,Mill", `"time" should be a local time`),
     ("time,spoiled,Ana,Bo,station", "2026-11-08 20:00,0,0,0,Mill", "no votes and none spoiled"),
   )
-  expect problem_in(stations, "{headings}\n{row}").contains(problem)
+  expect problem_in(mill_and_quay, "{headings}\n{row}").contains(problem)
 }
 
 table Note       | typed: Str                                  | may_be_refused: Bool {
@@ -99,13 +91,6 @@ table Note       | typed: Str                                  | may_be_refused:
   ditto          | `"`                                         | true
   never_closed   | `"not sure`                                 | true
   never_opened   | `he said"`                                  | true
-}
-
-// `column` is taken around to the start if it's past the end of the row.
-fn row_with(note: Str, column: u8, cells: Str) -> Text {
-  var row = cells.split(',').list()
-  row.insert(Int(column) % (row.size + 1), note)
-  row.join(",") + "\n"
 }
 
 test "a station is never lost in a note" (heading: Note, notes: List<Note>, column: u8) {
@@ -160,7 +145,7 @@ test "no line is ever hidden in another, even if a row has too few cells or too 
         + row_with(first, column, "2026-11-08 20:00,Mill,2,1".trim_suffix(cut) + extra)
         + row_with("", column, "2026-11-08 20:10,Mill,3,1")
         + row_with(last, column, "2026-11-08 20:20,Quay,4,1")
-      expect hides_no_row(listed, phoned) and hides_no_row(stations, phoned)
+      expect hides_no_row(listed, phoned) and hides_no_row(mill_and_quay, phoned)
     }
   }
 }
@@ -187,7 +172,7 @@ test "a line break in any cell or heading is refused, with the line where its ro
 
     report = "2026-11-08 20:00,Mill,1,2,"
     phoned = with_cell(typed, row, column, ["time,station,Ana,Bo,note", report, ",,,,"])
-    expect problem_in(stations, phoned) == refusal
+    expect problem_in(mill_and_quay, phoned) == refusal
   }
 }
 
@@ -238,7 +223,7 @@ test "a row never loses to one above it that's dated over six hours later" (call
       expect parse(file).reports.size == at + 1
     } else {
       rows_below = calls[at + 1..].map(below => below.row(0)).join("")
-      expect refusals.has(problem_in(stations, file + rows_below))
+      expect refusals.has(problem_in(mill_and_quay, file + rows_below))
       return
     }
   }
@@ -255,7 +240,7 @@ test "no heading of a figure is a candidate, however it's typed" {
   for heading in listed {
     spaced = heading.replace(" ", gap)
     for typed in [spaced, spaced.upper_ascii(), spaced[..1].upper_ascii() + spaced[1..]] {
-      expect problem_in(stations, row_with("\" {typed} \"", column, "time,station,Ana,Bo"))
+      expect problem_in(mill_and_quay, row_with("\" {typed} \"", column, "time,station,Ana,Bo"))
         == "column \"{typed}\" isn't a candidate. Ballots for nobody belong under \"spoiled\", "
           + "and other figures have to be left out"
     }
@@ -271,80 +256,6 @@ test "any other heading is a candidate, even if it has one of those words" {
 test "the stations file may have a column for any figure" {
   expect problem_in("station,region,registered,Total,valid votes\nMill,North,100,45,40")
     == "no problem"
-}
-
-table Gap        | typed: Str   | counts_as: Str {
-  space          | " "          | " "
-  two_spaces     | "  "         | " "
-  five_spaces    | "     "      | " "
-  no_space       | ""           | ""
-  tab            | "\t"         | " "
-  no_break_space | "\u{a0}"     | " "
-  mixed          | " \t\u{a0} " | " "
-  thin_space     | "\u{2009}"   | "\u{2009}"
-}
-
-test "wherever names are matched, a run of spaces, tabs and no-break spaces is one space" {
-  first = [each(Gap.all), each(Gap.all)]
-  second = [each(Gap.all), each(Gap.all)]
-  one = "Old{first[0].typed}Mill{first[1].typed}Été"
-  other = "OLD{second[0].typed}MILL{second[1].typed}ÉTÉ"
-  is_same = first.map(gap => copy gap.counts_as) == second.map(gap => copy gap.counts_as)
-  expect_to_match(one, other, is_same)
-}
-
-// Tries two spellings as regions, as stations, in a report, and as headings of both files.
-fn expect_to_match(one: Text, other: Text, is_same: Bool) {
-  regions = parse_stations("station,region,registered\nA,{one},1\nB,{other},1").regions
-  expect regions == if is_same { [one][..] } else { [one, other][..] }
-
-  listed = "station,region,registered\n{one},North,1\n"
-  expect problem_in("{listed}{other},North,1").ends_with("is listed twice") == is_same
-  expect (problem_in(listed, "time,station,Ana,Bo\n2026-11-08 20:00,{other},1,0") == "no problem")
-    == is_same
-
-  for problem in [
-    problem_in("station,region,registered,{one},{other}\nMill,North,1,,"),
-    problem_in(stations, "time,station,{one},{other}"),
-  ] {
-    expect problem.starts_with(if is_same { "two columns are called" } else { "no problem" })
-  }
-}
-
-table Letter             | typed: Str | counts_as: Str {
-  small                  | "i"        | "i"
-  capital                | "I"        | "i"
-  dotted_capital         | "İ"        | "i"
-  dotless                | "ı"        | "i"
-  capital_and_dot        | "I\u{307}" | "i"
-  small_and_dot          | "i\u{307}" | "i"
-  circumflex             | "î"        | "î"
-  dotless_and_circumflex | "ı\u{302}" | "î"
-  dotted_and_circumflex  | "İ\u{302}" | "î"
-  other_dotted_letter    | "ż"        | "ż"
-  other_letter           | "z"        | "z"
-}
-
-test "wherever names are matched, i, I, İ and ı are one letter" {
-  (first, second) = (each(Letter.all), each(Letter.all))
-  expect_to_match(
-    "{first.typed}ğd{first.typed}r",
-    "{second.typed}ĞD{second.typed}R",
-    first.counts_as == second.counts_as,
-  )
-}
-
-test "a heading that we know may have any of those letters" {
-  i = each("i", "I", "İ", "ı")
-  register = parse_stations("STAT{i}ON,REG{i}ON,REG{i}STERED\nMill,North,9")
-  reports = "T{i}ME,STAT{i}ON,SPO{i}LED,Al{i},Bo\n2026-11-08 20:00,M{i}ll,3,1,2"
-  election = parse_reports(reports, register)
-  expect election.candidates == ["Al{i}", "Bo"] and election.reports[0].ballots.spoiled == 3
-  expect problem_in(stations, "time,station,Ana,Bo,{i}nval{i}d").contains("isn't a candidate")
-}
-
-test "a duplicate heading keeps its spelling in the message" {
-  expect problem_in(stations, "time,station,AYDIN,Aydın") == `two columns are called "aydın"`
 }
 
 table Remark  | typed: Str                   | says_nobody_voted: Bool {
@@ -389,6 +300,6 @@ test "zeros stand for a station's voters only if nobody voted" (rows: List<Enter
 test "only the note `nobody voted` lets a row of zeros count" {
   remark = each(Remark.all)
   problem =
-    problem_in(stations, "time,station,Ana,Bo,note\n2026-11-08 20:00,Mill,0,0,{remark.typed}")
+    problem_in(mill_and_quay, "time,station,Ana,Bo,note\n2026-11-08 20:00,Mill,0,0,{remark.typed}")
   expect (problem == "no problem") == remark.says_nobody_voted
 }

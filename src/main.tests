@@ -3,7 +3,6 @@ import server/scenarios { read_file, run_command, write_file }
 import ./model { Night, last_minute }
 import ./picture { Picture, picture_of }
 import ./samples { eventful_reports, mill_and_quay, mill_quay_and_farm, stations_with }
-import ./svg
 
 // Runs `scene` on a machine that has the command, and two files called "stations" and "reports".
 fn with_files(reports: Str, stations: Str, scene: fn()) {
@@ -236,11 +235,6 @@ test "any other mistake is given before a misdated row, even one below it" with 
   expect run_on(reports).refusal() == `reports: line 4: station "Key" isn't in the list of stations`
 }
 
-test "two candidates whose names match are refused" with scenarios {
-  expect run_on("time,station,AYDIN,Aydın\n2026-11-08 20:05,Mill,85,10\n").refusal()
-    == `reports: two columns are called "aydın"`
-}
-
 test "a wrong command line exits with 2" with scenarios {
   with_files(eventful_reports, mill_quay_and_farm, () => {
     ran = run_command(each("stations", "stations reports --outt chart.svg"))
@@ -367,41 +361,6 @@ test "Anna Blank is a candidate" with scenarios {
     2026-11-08 20:30,Quay,22,20,4
     """)
   expect ran.summary().contains("Anna Blank is certain to win, since 20:30")
-}
-
-test "a doubled space doesn't split a region" with scenarios {
-  stations = "station,region,registered\nMill,Old Town,100\nQuay,Old  Town,50"
-  picture = run_on("time,station,Ana,Bo\n2026-11-08 20:05,Mill,85,10", stations).picture()
-  expect picture.labels("Old  Town").is_empty()
-
-  name = picture.label("Old Town")
-  expect picture.beside(name, "text").map(label => label.text) == ["66.6% in"]
-  expect picture.beside(name, "rect").map(rect => rect.get("fill")) == [svg.paper, svg.wash]
-}
-
-test "a doubled space doesn't hide a station's name" with scenarios {
-  ran = run_on(
-    "time,station,Ana,Bo\n2026-11-08 20:05,Mill,85,10\n2026-11-08 20:30,Old  Quay,40,10\n",
-    stations: "station,region,registered\nMill,Old Town,100\nOld Quay,Old  Town,50\n",
-  )
-  expect ran.summary().contains("Ana: 86.2%, all in")
-}
-
-test "a tab or a no-break space doesn't hide a station's name" with scenarios {
-  ran = run_on(
-    """
-      time,station,Ana,Bo
-      2026-11-08 20:05,Old\u{a0}Mill,85,10
-      2026-11-08 20:30,Old \tQuay,40,10
-      """,
-    stations: "station,region,registered\nOld Mill,North,100\nOld Quay,South,50\n",
-  )
-  expect ran.summary() == """
-    20:05 Ana is certain to win
-    Ana is certain to win, since 20:05
-      Ana: 86.2%, all in
-      Bo: 13.8%, all in
-    """
 }
 
 test "a candidate is through if either rival could catch them, but not both" with scenarios {
@@ -775,31 +734,4 @@ test "of two corrections in one minute, hovering names both" with scenarios {
   mark = picture.labels("◆")[0]
   expect picture.hover(mark, each(-3.0, 0.0, 3.0)) == "20:30 · Mill\n20:30 · Quay"
   expect picture.beside(mark, "text").last()?.text == "2 reports"
-}
-
-test "a Turkish name in capitals is the same region, and the same station" with scenarios {
-  stations = """
-    station,region,registered
-    Çiğli,İzmir,100
-    Farm,İZMİR,20
-    Nazilli,Aydın,20
-    Kuşadası,AYDIN,100
-    """
-  reports = """
-    time,station,Ana,Bo
-    2026-11-08 20:05,ÇİĞLİ,70,25
-    2026-11-08 20:30,KUŞADASI,60,30
-    """
-  ran = run_on(reports, stations)
-  expect ran.summary() == """
-    20:30 Ana is certain to win
-    Ana is certain to win, since 20:30
-      Ana: 70.3%, can finish 57.7% to 75.6%
-      Bo: 29.7%, can finish 24.4% to 42.3%
-    """
-
-  picture = ran.picture()
-  strips = picture.texts().filter(label => label.text.ends_with("% in"))
-  expect strips.flat_map(label => picture.beside(label, "text").map(name => name.text))
-    == ["İzmir", "Aydın"]
 }
