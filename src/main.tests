@@ -1,5 +1,5 @@
 // These tests run the real main on a simulated machine.
-import server/scenarios { read_file, run_command, write_file }
+import server/scenarios { CommandResult, read_file, run_command, write_file }
 import ./model { Night, last_minute }
 import ./picture { Picture, picture_of }
 import ./samples { eventful_reports, mill_and_quay, mill_quay_and_farm, stations_with }
@@ -16,17 +16,24 @@ fn with_files(reports: Str, stations: Str, scene: fn()) {
 
 pub data Run { exit_code: Int, chart: Text, stderr: Text }
 
-// Runs the command on these files twice, first to print the chart and then to save it over an
-// earlier one. The two runs have to agree, and a refusal has to leave the earlier chart alone.
-pub fn run_on(reports: Str, stations: Str = mill_and_quay, places: Int? = none) -> Run {
+// Runs the command on these files to print the chart, and then again to save it over an earlier
+// one. The two runs have to agree, and a refusal has to leave the earlier chart alone. A test on
+// generated nights passes `also_save: false`, since a second run would halve the nights that it
+// gets to try.
+pub fn run_on(
+  reports: Str,
+  stations: Str = mill_and_quay,
+  places: Int? = none,
+  also_save: Bool = true,
+) -> Run {
   command = "stations reports" + (places.map(number => " --places {number}") else "")
-  var printed = scenarios.CommandResult {}
+  var printed = CommandResult {}
   with_files(reports, stations, () => {
     printed = run_command(command)
+    if not also_save { return }
 
     write_file("chart.svg", "the last chart")
-    expect run_command("{command} --out chart.svg")
-      == scenarios.CommandResult { ..printed, stdout: "" }
+    expect run_command("{command} --out chart.svg") == CommandResult { ..printed, stdout: "" }
     expect read_file("chart.svg")
       == if printed.exit_code == 0 { printed.stdout[..] } else { "the last chart" }
   })
@@ -129,14 +136,20 @@ fn expected_summary(night: Night, places: Int?) -> Text {
   lines.join("\n")
 }
 
-test "from the two files, the summary agrees with trying every finish" (seed: u64) with scenarios {
-  night = Night(seed)
-  places: Int? = each(none, 2 + Int(seed % 3))
-  ran = run_on(night.reports_file(), night.stations_file(), places)
+fn expect_to_match_the_model(night: Night, places: Int? = none) {
+  ran = run_on(night.reports_file(), night.stations_file(), places, also_save: false)
   expect ran.summary() == expected_summary(night, places)
 
   // So what the other tests read from `picture_of` is true of the command's chart.
   expect ran.picture() == picture_of(night, places)
+}
+
+test "from the two files, the summary agrees with trying every finish" (seed: u64) with scenarios {
+  expect_to_match_the_model(Night(seed))
+}
+
+test "with --places, the summary agrees with trying every finish" (seed: u64) with scenarios {
+  expect_to_match_the_model(Night(seed), places: 2 + Int(seed % 3))
 }
 
 test "a count that takes days names them" with scenarios {
@@ -187,15 +200,13 @@ test "a name can't add a line of its own to the summary" with scenarios {
 
 test "a mistake in a file exits with 1, and a missing file with 2" with scenarios {
   with_files(eventful_reports, mill_quay_and_farm, () => {
-    expect run_command("reports stations") == scenarios.CommandResult {
+    expect run_command("reports stations") == CommandResult {
       exit_code: 1,
       stderr: "vote-bands: reports: there's no \"region\" column\n",
     }
 
-    expect run_command("stations x") == scenarios.CommandResult {
-      exit_code: 2,
-      stderr: "vote-bands: \"x\": no such file or folder\n",
-    }
+    expect run_command("stations x")
+      == CommandResult { exit_code: 2, stderr: "vote-bands: \"x\": no such file or folder\n" }
   })
 }
 
@@ -256,10 +267,7 @@ test "the chart never overwrites an input" with scenarios {
   (file, prefix) = (each("stations", "reports"), each("", "./"))
   with_files(eventful_reports, mill_quay_and_farm, () => {
     expect run_command("stations reports {each("-o", "--out")} {prefix}{file}")
-      == scenarios.CommandResult {
-        exit_code: 2,
-        stderr: "vote-bands: --out would overwrite {file}\n",
-      }
+      == CommandResult { exit_code: 2, stderr: "vote-bands: --out would overwrite {file}\n" }
 
     expect read_file("stations") == mill_quay_and_farm and read_file("reports") == eventful_reports
   })
@@ -644,10 +652,11 @@ test "a correction back to earlier figures still withdraws a call" with scenario
 
 test "the chart is the same without the rows that were ignored" (seed: u64) with scenarios {
   night = Night(seed)
+  stations = night.stations_file()
   places: Int? = if seed % 2 == 0 { none } else { 2 }
-  without = run_on(night.without_ignored_rows().reports_file(), night.stations_file(), places)
+  without = run_on(night.without_ignored_rows().reports_file(), stations, places, also_save: false)
   expect not without.summary().contains("ignored")
-  expect run_on(night.reports_file(), night.stations_file(), places).chart == without.chart
+  expect run_on(night.reports_file(), stations, places, also_save: false).chart == without.chart
 }
 
 test "ditto marks can't hide a correction, even after a missing cell" with scenarios {
