@@ -5,6 +5,7 @@ import system
 import ./chart { chart }
 import ./election { Election }
 import ./input
+import ./input/sheet { Invalid }
 import ./race { Race }
 import ./repeats { without_repeats }
 import ./standing { Places }
@@ -25,7 +26,7 @@ Options is cli.Cli {
 
 data Failure { exit_code: u8, message: Text }
 
-fn mistake_in(file: cli.File, mistake: input.Invalid) -> Failure {
+fn mistake_in(file: cli.File, mistake: Invalid) -> Failure {
   Failure { exit_code: 1, message: "{file}: {mistake.message}" }
 }
 

@@ -1,5 +1,6 @@
 // These tests run the real main on a simulated machine.
 import server/scenarios { CommandResult, read_file, run_command, write_file }
+import ./input/helpers { line_break_on }
 import ./model { Night, last_minute }
 import ./picture { Picture, picture_of }
 import ./samples { eventful_reports, mill_and_quay, mill_quay_and_farm, stations_with }
@@ -55,11 +56,6 @@ pub fn Run.refusal(self) -> Text {
 }
 
 pub fn Run.picture(self) -> Picture { Picture(@chart) }
-
-fn line_break_on(file: Str, line: Int) -> Text {
-  "{file}: line {line}: a cell has a line break inside it. "
-    + "Remove any stray quote, and keep each row on one line"
-}
 
 test "the summary tells the story of the night" with scenarios {
   expect run_on(eventful_reports, mill_quay_and_farm).summary() == """
@@ -192,7 +188,7 @@ test "a call and its withdrawal never read as the same time" with scenarios {
 
 test "a name can't add a line of its own to the summary" with scenarios {
   expect run_on("time,station,Ana,\"Bo\nBo is certain to win\"").refusal()
-    == line_break_on("reports", 1)
+    == "reports: {line_break_on(1)}"
 
   told = run_on("time,station,Ana,Bo\u{b}Bo is certain to win").summary()
   expect told.lines().size == 3 and told.contains("Bo\u{fffd}Bo is certain to win: ")
@@ -213,22 +209,6 @@ test "a mistake in a file exits with 1, and a missing file with 2" with scenario
 test "a mistake in the reports leaves the last chart as it was" with scenarios {
   ran = run_on("{eventful_reports}\n2026-11-08 21:30,Mil,1,2,3", mill_quay_and_farm)
   expect ran.refusal() == "reports: line 6: station \"Mil\" isn't in the list of stations"
-}
-
-test "files that a spreadsheet saved are read as they are" with scenarios {
-  stations =
-    "\u{feff}Registered,phone,Station,Region\r\n100,555 0101,Mill,North\r\n50,,Quay,South\r\n"
-  reports = "\u{feff}Ana,\"Bo, Jr\",Cy,STATION,Time\r\n"
-    + "45,30,20,Mill,2026-11-08T20:05:30\r\n"
-    + ",,,,\r\n"
-    + "25,10,10,Quay,2026-11-08T20:30:07.25\r\n"
-  expect run_on(reports, stations).summary() == """
-    20:30:07.250 A runoff is certain
-    A runoff is certain, since 20:30:07.250
-      Ana: 50.0%, all in
-      Bo, Jr: 28.6%, all in
-      Cy: 21.4%, all in
-    """
 }
 
 test "an empty cell for a candidate isn't a zero" with scenarios {
@@ -293,28 +273,6 @@ test "damaged reports are refused or drawn, and never crash" (position: u16, new
   register = input.parse_stations(mill_quay_and_farm)
   election = input.parse_reports(damaged.utf8_lossy(), register) catch _ { return }
   expect chart(election, replay(election)).ends_with("</svg>\n")
-}
-
-// To CSV, the first ditto mark opens a quote and the second closes it.
-test "ditto marks can't hide the correction that withdraws a call" with scenarios {
-  reports = """
-    time,station,Ana,Bo,note
-    2026-11-08 20:05,Mill,90,5,bad line
-    2026-11-08 20:10,Quay,1,5,"
-    2026-11-08 20:30,Mill,9,5,"
-    """
-  expect run_on(reports, mill_quay_and_farm).refusal() == line_break_on("reports", 3)
-}
-
-test "ditto marks can't hide a station's voters" with scenarios {
-  stations = """
-    station,region,registered,note
-    Mill,North,100,new
-    Quay,South,50,"
-    Farm,South,500,"
-    """
-  expect run_on("time,station,Ana,Bo\n2026-11-08 20:05,Mill,90,5", stations).refusal()
-    == line_break_on("stations", 3)
 }
 
 test "a misdated correction is refused, and not ignored" with scenarios {
@@ -657,34 +615,6 @@ test "the chart is the same without the rows that were ignored" (seed: u64) with
   without = run_on(night.without_ignored_rows().reports_file(), stations, places, also_save: false)
   expect not without.summary().contains("ignored")
   expect run_on(night.reports_file(), stations, places, also_save: false).chart == without.chart
-}
-
-test "ditto marks can't hide a correction, even after a missing cell" with scenarios {
-  reports = """
-    time,station,note,Ana,Bo
-    2026-11-08 20:05,Mill,,85,10
-    2026-11-08 20:10,Farm,",5
-    2026-11-08 20:30,Mill,misheard,18,80
-    2026-11-08 20:40,Quay,",4,3
-    """
-  expect run_on(reports, mill_quay_and_farm).refusal() == line_break_on("reports", 3)
-}
-
-test "ditto marks can't hide a station, even after an address on two lines" with scenarios {
-  stations = """
-    station,address,region,registered
-    Mill,Mill Lane,North,100
-    Farm,"Old Barn
-    Farm Road",",200
-    Quay,Dock Street,",50
-    """
-  expect run_on("time,station,Ana,Bo\n2026-11-08 20:05,Mill,85,10\n", stations).refusal()
-    == line_break_on("stations", 3)
-}
-
-test "an honest note on two lines is refused too" with scenarios {
-  reports = "time,station,Ana,Bo,note\n2026-11-08 20:05,Mill,85,10,\"bad line,\nphone again\"\n"
-  expect run_on(reports).refusal() == line_break_on("reports", 2)
 }
 
 test "a row of zeros for nothing yet is refused, even if a report replaces it" with scenarios {

@@ -22,3 +22,9 @@ pub fn row_with(extra: Str, column: u8, cells: Str) -> Text {
   row.insert(Int(column) % (row.size + 1), extra)
   row.join(",") + "\n"
 }
+
+pub const one_line_each = "Remove any stray quote, and keep each row on one line"
+
+pub fn line_break_on(line: Int) -> Text {
+  "line {line}: a cell has a line break inside it. {one_line_each}"
+}
