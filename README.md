@@ -93,7 +93,7 @@ file, and 3 if the chart can't be saved.
 ## How sure it is
 **Proved,** for any stations and reports once they've been read:
 - **Misdated rows.** One is found exactly when a row's time is more than six hours before that of a
-  row above it for the same station (src/input.stet). That the file is then refused is only tested.
+  row above it for the same station (src/input/misdated.stet). That the file is then refused is only tested.
 - **Repeats.** Every repeat is ignored, unless it takes its station back to earlier figures. No other
   report is ignored, and ignoring repeats never changes a station's figures at any moment
   (src/repeats.stet).

@@ -4,8 +4,9 @@ import io
 import system
 import ./chart { chart }
 import ./election { Election }
-import ./input
+import ./input/reports { parse_reports }
 import ./input/sheet { Invalid }
+import ./input/stations { parse_stations }
 import ./race { Race }
 import ./repeats { without_repeats }
 import ./standing { Places }
@@ -36,9 +37,9 @@ fn read_text(file: cli.File) -> Text {
 
 fn read_election(options: Options) -> Election {
   stations = read_text(options.stations)
-  register = input.parse_stations(stations) catch e { fail mistake_in(options.stations, e) }
+  register = parse_stations(stations) catch e { fail mistake_in(options.stations, e) }
   reports = read_text(options.reports)
-  input.parse_reports(reports, register) catch e { fail mistake_in(options.reports, e) }
+  parse_reports(reports, register) catch e { fail mistake_in(options.reports, e) }
 }
 
 fn write_chart(options: Options, picture: Str) {

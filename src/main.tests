@@ -211,21 +211,6 @@ test "a mistake in the reports leaves the last chart as it was" with scenarios {
   expect ran.refusal() == "reports: line 6: station \"Mil\" isn't in the list of stations"
 }
 
-test "an empty cell for a candidate isn't a zero" with scenarios {
-  expect run_on("time,station,Ana,Bo\n2026-11-08 20:05,Mill,85,\n").refusal()
-    == `reports: line 2: "Bo" should be a whole number from 0 up, not ""`
-}
-
-test "any other mistake is given before a misdated row, even one below it" with scenarios {
-  reports = """
-    time,station,Ana,Bo
-    2026-11-08 23:50,Mill,85,10
-    2026-11-08 00:10,Mill,58,10
-    2026-11-08 23:55,Key,10,30
-    """
-  expect run_on(reports).refusal() == `reports: line 4: station "Key" isn't in the list of stations`
-}
-
 test "a wrong command line exits with 2" with scenarios {
   with_files(eventful_reports, mill_quay_and_farm, () => {
     ran = run_command(each("stations", "stations reports --outt chart.svg"))
@@ -270,63 +255,9 @@ test "damaged reports are refused or drawn, and never crash" (position: u16, new
   var damaged = copy eventful_reports.bytes
   at = Int(position) % damaged.size
   if new_byte is some(byte) { damaged[at] = byte } else { damaged.truncate(at) }
-  register = input.parse_stations(mill_quay_and_farm)
-  election = input.parse_reports(damaged.utf8_lossy(), register) catch _ { return }
+  register = parse_stations(mill_quay_and_farm)
+  election = parse_reports(damaged.utf8_lossy(), register) catch _ { return }
   expect chart(election, replay(election)).ends_with("</svg>\n")
-}
-
-test "a misdated correction is refused, and not ignored" with scenarios {
-  (reported, corrected) = each(("23:50", "00:10"), ("20:05", "08:30"))
-  ran = run_on("""
-    time,station,Ana,Bo
-    2026-11-08 {reported},Mill,85,10
-    2026-11-08 {corrected},Mill,58,10
-    """)
-  expect ran.refusal()
-    == "reports: line 3: station \"Mill\" has a time more than six hours before "
-      + "the one on line 2. Check the times, and if they're right, put the rows in time order"
-}
-
-test "a time is checked against every row above it for its station" with scenarios {
-  ran = run_on("""
-    time,station,Ana,Bo
-    2026-11-08 23:00,Mill,85,10
-    2026-11-08 19:00,Mill,84,10
-    2026-11-08 21:00,Quay,10,30
-    2026-11-08 16:59,mill,58,10
-    """)
-  expect ran.refusal().contains("line 5: station \"Mill\"") and ran.refusal().contains("on line 2.")
-}
-
-test "a station's rows may be six hours out of order, and different stations' more" with scenarios {
-  (top_row, told) = each(
-    ("2026-11-09 02:05,Mill,58,10", "02:05 Call withdrawn by a correction"),
-    ("2026-11-09 09:00,Quay,10,30", "Ana: 70.4%, all in"),
-  )
-  ran = run_on("time,station,Ana,Bo\n{top_row}\n2026-11-08 20:05,Mill,85,10\n")
-  expect ran.summary().contains(told)
-}
-
-test "a column of totals or spoilt ballots is refused, and not a candidate" with scenarios {
-  (heading, mill, quay) =
-    each(("total", "40,5,45", "20,3,23"), ("Spoilt  Ballots", "45,40,8", "22,20,4"))
-  ran = run_on("""
-    time,station,Ana,Bo,{heading}
-    2026-11-08 20:05,Mill,{mill}
-    2026-11-08 20:30,Quay,{quay}
-    """)
-  expect ran.refusal()
-    == "reports: column \"{heading}\" isn't a candidate. Ballots for nobody "
-      + "belong under \"spoiled\", and other figures have to be left out"
-}
-
-test "Anna Blank is a candidate" with scenarios {
-  ran = run_on("""
-    time,station,Anna Blank,Bo,spoiled
-    2026-11-08 20:05,Mill,45,40,8
-    2026-11-08 20:30,Quay,22,20,4
-    """)
-  expect ran.summary().contains("Anna Blank is certain to win, since 20:30")
 }
 
 test "a candidate is through if either rival could catch them, but not both" with scenarios {
@@ -580,18 +511,6 @@ test "the repeat is the later in time, and it's counted with --places too" with 
     """
 }
 
-test "a repeat can be misdated, or show that another row is" with scenarios {
-  (rows, line) = each(
-    ("2026-11-08 00:10,Mill,85,10", 3),
-    ("2026-11-09 09:00,Mill,85,10\n2026-11-08 23:55,Mill,58,10", 4),
-  )
-  ran = run_on("time,station,Ana,Bo\n2026-11-08 23:50,Mill,85,10\n{rows}")
-  expect ran.refusal()
-    == "reports: line {line}: station \"Mill\" has a time more than "
-      + "six hours before the one on line {line - 1}. Check the times, and if they're right, put "
-      + "the rows in time order"
-}
-
 test "a correction back to earlier figures still withdraws a call" with scenarios {
   reports = """
     time,station,Ana,Bo
@@ -615,41 +534,6 @@ test "the chart is the same without the rows that were ignored" (seed: u64) with
   without = run_on(night.without_ignored_rows().reports_file(), stations, places, also_save: false)
   expect not without.summary().contains("ignored")
   expect run_on(night.reports_file(), stations, places, also_save: false).chart == without.chart
-}
-
-test "a row of zeros for nothing yet is refused, even if a report replaces it" with scenarios {
-  reports = each(
-    """
-      time,station,Ana,Bo
-      2026-11-08 20:05,Mill,55,45
-      2026-11-08 20:05,Quay,0,0
-      """,
-    """
-      time,station,Ana,Bo,spoiled,note
-      2026-11-08 20:05,Mill,55,45,0,
-      2026-11-08 20:10,Quay,0,0,,nothing yet
-      2026-11-08 20:30,Quay,10,35,1,
-      """,
-  )
-  expect run_on(reports).refusal()
-    == "reports: line 3: station \"Quay\" has no votes and none spoiled. Leave "
-      + "the row out if nothing is counted yet, or else write \"nobody voted\" as its note"
-}
-
-test "zeros count if nobody voted, nobody could, or some ballots were spoiled" with scenarios {
-  reports = """
-    time,station,Ana,Bo,spoiled,note
-    2026-11-08 20:05,Mill,55,45,0,
-    2026-11-08 20:10,Post,0,0,,
-    2026-11-08 20:20,Quay,0,0,,Nobody  Voted
-    2026-11-08 20:30,Farm,0,0,2,
-    """
-  expect run_on(reports, "{mill_quay_and_farm}Post,South,0\n").summary() == """
-    20:30 Ana is certain to win
-    Ana is certain to win, since 20:30
-      Ana: 55.0%, all in
-      Bo: 45.0%, all in
-    """
 }
 
 test "of two corrections in one minute, hovering names both" with scenarios {

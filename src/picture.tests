@@ -1,7 +1,8 @@
 // Reads a chart back from its SVG as a person would: times and shares from the labels on the axes,
 // and rows from the names beside them. It takes no measurement from the code that draws.
 import ./chart { chart }
-import ./input
+import ./input/reports { parse_reports }
+import ./input/stations { parse_stations }
 import ./model { Night, Share, last_minute }
 import ./race { Race }
 import ./repeats { without_repeats }
@@ -19,8 +20,8 @@ pub data Shape { tag: Text, attributes: Map<Text, Text>, text: Text, tooltip: Te
 pub data Picture { shapes: List<Shape> }
 
 pub fn picture_of(night: Night, places: Int? = none) -> Picture {
-  register = input.parse_stations(night.stations_file())
-  election = without_repeats(input.parse_reports(night.reports_file(), register))
+  register = parse_stations(night.stations_file())
+  election = without_repeats(parse_reports(night.reports_file(), register))
   timeline = replay(election)
   Picture(chart(election, timeline, places.map(number => Race(timeline, number))))
 }

@@ -1,4 +1,5 @@
-import ./input
+import ./input/reports { parse_reports }
+import ./input/stations { parse_stations }
 import ./model { Night }
 import ./samples { at_minute, election_with, report }
 import ./timeline { replay }
@@ -27,7 +28,7 @@ test "a report that's corrected at the same time changes no standing" {
 test "standings change at just the minutes that trying every finish gives" (seed: u64) {
   night = Night(seed)
   places = each(2, 3, 4)
-  election = input.parse_reports(night.reports_file(), input.parse_stations(night.stations_file()))
+  election = parse_reports(night.reports_file(), parse_stations(night.stations_file()))
   shifts = night.shifts(places)
   for candidate, runner in Race(replay(election), places).runners {
     expect runner.turns.map(turn => "{words.clock(turn.time)} {turn.before} {turn.after}")

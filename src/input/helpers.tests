@@ -1,7 +1,8 @@
 // What the tests of reading the files share.
 import ../election { Election }
-import ../input { parse_reports, parse_stations }
 import ../samples { mill_and_quay }
+import ./reports { parse_reports }
+import ./stations { parse_stations }
 
 pub fn parse(reports: Str) -> Election { parse_reports(reports, parse_stations(mill_and_quay)) }
 

@@ -1,9 +1,10 @@
 import server/scenarios
-import ../input { parse_reports, parse_stations }
 import ../main { run_on }
 import ../samples { mill_and_quay }
 import ../svg
 import ./helpers { problem_in }
+import ./reports { parse_reports }
+import ./stations { parse_stations }
 
 // Tries two spellings as regions, as stations, in a report, and as headings of both files.
 fn expect_to_match(one: Text, other: Text, is_same: Bool) {

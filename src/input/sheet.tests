@@ -1,9 +1,10 @@
 import server/scenarios
 import ../election { Ballots, Report, Station }
-import ../input { parse_reports, parse_stations }
 import ../main { run_on }
 import ../samples { mill_and_quay, mill_quay_and_farm }
 import ./helpers { line_break_on, one_line_each, parse, problem_in, problem_in_report, row_with }
+import ./reports { parse_reports }
+import ./stations { parse_stations }
 
 // Columns and cells
 

@@ -1,6 +1,8 @@
-import time
-import ./input/helpers { parse, problem_in, problem_in_report, row_with }
-import ./samples { mill_and_quay }
+import server/scenarios
+import ../main { run_on }
+import ../samples { mill_and_quay, mill_quay_and_farm }
+import ./helpers { parse, problem_in, problem_in_report, row_with }
+import ./stations { parse_stations }
 
 test "reports are ordered by time, past midnight too, and then by row" {
   election = parse("""
@@ -12,15 +14,7 @@ test "reports are ordered by time, past midnight too, and then by row" {
   expect election.reports.map(report => report.ballots.votes[0]) == [2, 1, 3]
 }
 
-test "a mistake in the stations is refused" {
-  expect problem_in("") == `there's no "station" column`
-  expect problem_in("station,region,registered") == "there are no registered voters"
-  expect problem_in("{mill_and_quay}MILL,East,5") == `line 4: station "MILL" is listed twice`
-  expect problem_in("{mill_and_quay}Farm,,5") == `line 4: "region" should be a name, not ""`
-  expect problem_in("{mill_and_quay}Farm,East,{1 << 56}") == "line 4: too many voters to add up"
-  expect problem_in("{mill_and_quay}Farm,East,99999999999999999999")
-    == `line 4: "registered" should be a smaller number, not "99999999999999999999"`
-}
+// Mistakes
 
 test "a mistake in the reports' headings is refused" {
   expect problem_in(mill_and_quay, "time,station,Ana,spoiled")
@@ -33,6 +27,11 @@ test "a report from an unknown station, or with a cell missing, is refused" {
   expect problem_in_report("2026-11-08 20:00,Mil,1,2")
     == `line 2: station "Mil" isn't in the list of stations`
   expect problem_in_report("2026-11-08 20:00,Mill,1").contains("line 2")
+}
+
+test "an empty cell for a candidate isn't a zero" with scenarios {
+  expect run_on("time,station,Ana,Bo\n2026-11-08 20:05,Mill,85,\n").refusal()
+    == `reports: line 2: "Bo" should be a whole number from 0 up, not ""`
 }
 
 // Each case mends the mistake that the one above it was refused for.
@@ -52,51 +51,28 @@ test "of several mistakes in the headings or in one row, the same one is always 
   expect problem_in(mill_and_quay, "{headings}\n{row}").contains(problem)
 }
 
-// The times are three hours apart, give or take a millisecond, so that many land on the limit.
-type Watch = Int where 0 <= it <= 8
-data Call { is_quay: Bool, watch: Watch, is_just_after: Bool, has_gap_below: Bool }
+// Columns of figures
 
-fn Call.station(self) -> Str {
-  if @is_quay { "Quay" } else { "Mill" }
+test "a column of totals or spoilt ballots is refused, and not a candidate" with scenarios {
+  (heading, mill, quay) =
+    each(("total", "40,5,45", "20,3,23"), ("Spoilt  Ballots", "45,40,8", "22,20,4"))
+  ran = run_on("""
+    time,station,Ana,Bo,{heading}
+    2026-11-08 20:05,Mill,{mill}
+    2026-11-08 20:30,Quay,{quay}
+    """)
+  expect ran.refusal()
+    == "reports: column \"{heading}\" isn't a candidate. Ballots for nobody "
+      + "belong under \"spoiled\", and other figures have to be left out"
 }
 
-fn Call.ms(self) -> Int {
-  @watch * 3 * 3_600_000 + if @is_just_after { 1 } else { 0 }
-}
-
-fn Call.row(self, votes: Int) -> Text {
-  written = time.format(Moment.from_ms(@ms())).trim_suffix("Z")
-  gap = if @has_gap_below { "\n" } else { "" }
-  "{written},{@station()},{votes},1,bad line\n{gap}"
-}
-
-test "a row never loses to one above it that's dated over six hours later" (calls: List<Call>) {
-  var file = "time,station,Ana,Bo,note\n"
-  var lines = List<Int>()
-  for at, call in calls {
-    lines.push(file.count("\n") + 1)
-    file.add(call.row(at))
-
-    // A refusal may name any row above that this one would lose to.
-    var refusals = List<Text>()
-    for above, other in calls[..at] {
-      if other.is_quay == call.is_quay and other.ms() - call.ms() > 6 * 3_600_000 {
-        refusals.push(
-          "line {lines[at]}: station \"{call.station()}\" has a time more than six hours before "
-            + "the one on line {lines[above]}. "
-            + "Check the times, and if they're right, put the rows in time order"
-        )
-      }
-    }
-
-    if refusals.is_empty() {
-      expect parse(file).reports.size == at + 1
-    } else {
-      rows_below = calls[at + 1..].map(below => below.row(0)).join("")
-      expect refusals.has(problem_in(mill_and_quay, file + rows_below))
-      return
-    }
-  }
+test "Anna Blank is a candidate" with scenarios {
+  ran = run_on("""
+    time,station,Anna Blank,Bo,spoiled
+    2026-11-08 20:05,Mill,45,40,8
+    2026-11-08 20:30,Quay,22,20,4
+    """)
+  expect ran.summary().contains("Anna Blank is certain to win, since 20:30")
 }
 
 const figures: List<Text> = [
@@ -123,9 +99,41 @@ test "any other heading is a candidate, even if it has one of those words" {
   expect parse("time,station,{name},Votes,Ballots").candidates == [name, "Votes", "Ballots"]
 }
 
-test "the stations file may have a column for any figure" {
-  expect problem_in("station,region,registered,Total,valid votes\nMill,North,100,45,40")
-    == "no problem"
+// Rows of zeros
+
+test "a row of zeros for nothing yet is refused, even if a report replaces it" with scenarios {
+  reports = each(
+    """
+      time,station,Ana,Bo
+      2026-11-08 20:05,Mill,55,45
+      2026-11-08 20:05,Quay,0,0
+      """,
+    """
+      time,station,Ana,Bo,spoiled,note
+      2026-11-08 20:05,Mill,55,45,0,
+      2026-11-08 20:10,Quay,0,0,,nothing yet
+      2026-11-08 20:30,Quay,10,35,1,
+      """,
+  )
+  expect run_on(reports).refusal()
+    == "reports: line 3: station \"Quay\" has no votes and none spoiled. Leave "
+      + "the row out if nothing is counted yet, or else write \"nobody voted\" as its note"
+}
+
+test "zeros count if nobody voted, nobody could, or some ballots were spoiled" with scenarios {
+  reports = """
+    time,station,Ana,Bo,spoiled,note
+    2026-11-08 20:05,Mill,55,45,0,
+    2026-11-08 20:10,Post,0,0,,
+    2026-11-08 20:20,Quay,0,0,,Nobody  Voted
+    2026-11-08 20:30,Farm,0,0,2,
+    """
+  expect run_on(reports, "{mill_quay_and_farm}Post,South,0\n").summary() == """
+    20:30 Ana is certain to win
+    Ana is certain to win, since 20:30
+      Ana: 55.0%, all in
+      Bo: 45.0%, all in
+    """
 }
 
 table Remark  | typed: Str                   | says_nobody_voted: Bool {
