@@ -1,8 +1,10 @@
+import server/scenarios
 import ./chart { chart }
+import ./main { run_on }
 import ./model { Night, Row, Turn, Verdict }
 import ./picture { Picture, picture_of, precision }
 import ./race { Race }
-import ./samples { at_minute, election_with, report }
+import ./samples { at_minute, election_with, mill_and_quay, report }
 import ./timeline { replay }
 
 // One station keeps correcting itself, which makes and withdraws a call by turns.
@@ -133,6 +135,29 @@ test "each correction and each impossible report is marked at its minute" (seed:
   expect_lane(picture, "Corrections", "◆", corrections)
   impossible = night.rows.filter(row => night.is_impossible(row))
   expect_lane(picture, "More votes than voters", "×", impossible)
+}
+
+test "of two corrections in one minute, hovering names both" with scenarios {
+  reports = """
+    time,station,Ana,Bo,note
+    2026-11-08 20:05,Mill,85,10,
+    2026-11-08 20:10,Quay,5,5,
+    2026-11-08 20:30,Mill,58,10,"heard ""85"", twice"
+    2026-11-08 20:30,Quay,5,6,
+    """
+  ran = run_on(reports, "{mill_and_quay}Farm,South,60\n")
+  expect ran.summary() == """
+    20:10 Ana is certain to win
+    20:30 Call withdrawn by a correction
+    No result is certain yet
+      Ana: 79.7%, can finish 45.3% to 88.5%
+      Bo: 20.3%, can finish 11.5% to 54.7%
+    """
+
+  picture = ran.picture()
+  mark = picture.labels("◆")[0]
+  expect picture.hover(mark, each(-3.0, 0.0, 3.0)) == "20:30 · Mill\n20:30 · Quay"
+  expect picture.beside(mark, "text").last()?.text == "2 reports"
 }
 
 // A night of at least ten hours, so a minute is about a pixel. After each gap, another station
