@@ -34,8 +34,8 @@ pub fn draw(election: Election, timeline: Timeline, race: Race?, axis: Axis, top
   tally = timeline.count.tally()
   ranking = List.filled_by(tally.votes.size, at => Size(at)).sorted_by(at => -tally.votes[at])
   var shapes: Html = ""
-  for place, candidate in ranking {
-    panel = Panel { candidate, top: top + F64(place) * spacing(race) }
+  for rank, candidate in ranking {
+    panel = Panel { candidate, top: top + F64(rank) * spacing(race) }
     shapes.add(axis.grid(panel.top, panel.top + panel_height))
     shapes.add(panel.scale())
     shapes.add(panel.band(timeline.steps, axis))

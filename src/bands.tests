@@ -17,7 +17,7 @@ test "at every minute, each panel shows its own candidate's band and share" (see
   frames = picture.frames()
   expect frames.size == night.candidates.size
   for probe in picture.probes(night) {
-    standing = night.at(probe.minute)
+    tally = night.at(probe.minute)
     for frame in frames {
       candidate = candidate_in(frame, night)
       ink = name_in(frame, night).get("fill")
@@ -26,12 +26,12 @@ test "at every minute, each panel shows its own candidate's band and share" (see
       edges = lines.filter(line => line.number("stroke-width") < 2.0)
       bold = lines.filter(line => line.number("stroke-width") >= 2.0)
 
-      (worst, best) = standing.range(candidate)
+      (worst, best) = tally.range(candidate)
       expect tints.map(tint => tint.get("fill")) == [ink]
       expect frame.shows(tints[0].heights_at(probe.x), [best, worst])
       expect frame.shows(edges.flat_map(edge => edge.heights_at(probe.x)), [best, worst])
 
-      shares = [standing.share(candidate)].filter(share => share.whole > 0)
+      shares = [tally.share(candidate)].filter(share => share.whole > 0)
       expect frame.shows(bold.flat_map(line => line.heights_at(probe.x)), shares)
     }
   }
@@ -39,26 +39,25 @@ test "at every minute, each panel shows its own candidate's band and share" (see
 
 test "the panels go by votes, and each gives its candidate's latest figures" (seed: u64) {
   night = Night(seed)
-  standing = night.at(last_minute)
+  tally = night.at(last_minute)
   frames = picture_of(night).frames()
   order = frames.map(frame => candidate_in(frame, night))
-  expect order
-    == List.filled_by(night.candidates.size, at => at).sorted_by(at => -standing.votes[at])
+  expect order == List.filled_by(night.candidates.size, at => at).sorted_by(at => -tally.votes[at])
   expect Set.of(frames.map(frame => name_in(frame, night).get("fill"))).size == frames.size
 
-  for place, frame in frames {
-    candidate = order[place]
-    (worst, best) = standing.range(candidate)
+  for rank, frame in frames {
+    candidate = order[rank]
+    (worst, best) = tally.range(candidate)
     var expected: List<Text> = [
       "0%",
       "50%",
       "100%",
       night.candidates[candidate],
-      standing.share(candidate).rounded(),
-      standing.votes[candidate].with_noun("vote"),
+      tally.share(candidate).rounded(),
+      tally.votes[candidate].with_noun("vote"),
     ]
 
-    if standing.missing == 0 {
+    if tally.missing == 0 {
       expected.push(night.closing_words())
     } else {
       expected.extend(["best {best.rounded_up()}", "worst {worst.rounded_down()}"])

@@ -82,19 +82,19 @@ test "a margin of one vote is spelled out" {
 
 // These figures come from the finishes, and not from the formula for a band.
 fn expected_reason(night: Night) -> Text {
-  standing = night.at(last_minute)
-  most = standing.votes.max() else panic("there are candidates")
-  turnout = standing.finishes.map(finish => finish.sum()).max() else panic("a count can finish")
+  tally = night.at(last_minute)
+  most = tally.votes.max() else panic("there are candidates")
+  turnout = tally.finishes.map(finish => finish.sum()).max() else panic("a count can finish")
   var majority = 0
   while majority <= turnout - majority { majority += 1 }
 
   target = "of {turnout.with_noun("vote")}, and it takes {majority} to win."
-  match standing.verdict() {
+  match tally.call() {
     :win(winner) => "At worst, {night.candidates[winner]} ends with {most} {target}"
-    :runoff => "Nobody can do better than {most + standing.missing} {target}"
+    :runoff => "Nobody can do better than {most + tally.missing} {target}"
     :open => {
-      leader = standing.votes.find(most) else panic("somebody has the most")
-      is_tied = standing.votes[leader + 1..].has(most)
+      leader = tally.votes.find(most) else panic("somebody has the most")
+      is_tied = tally.votes[leader + 1..].has(most)
       who = if is_tied { "Each of the tied leaders" } else { night.candidates[leader][..] }
       "{who} needs {(majority - most).with_noun("more vote")} to be sure of a win at any turnout."
     }
@@ -102,12 +102,12 @@ fn expected_reason(night: Night) -> Text {
 }
 
 fn expected_progress(night: Night) -> Text {
-  standing = night.at(last_minute)
+  tally = night.at(last_minute)
   stations = List.filled_by(night.stations.size, at => at)
   stations_in = stations.count(station => night.is_in(station, last_minute))
   "{stations_in} of {stations.size.with_noun("station")} in · "
-    + "{standing.votes.sum().with_noun("vote")} counted · "
-    + "{standing.missing.with_noun("voter")} outstanding"
+    + "{tally.votes.sum().with_noun("vote")} counted · "
+    + "{tally.missing.with_noun("voter")} outstanding"
 }
 
 test "the lines at the top agree with trying every finish" (seed: u64) {
@@ -125,7 +125,7 @@ test "both time axes give the date at their start, and again at midnight" {
   row = model.Row { minute: 2, station: 0, votes: [0, 0], spoiled: 0 }
   picture = picture_of(Night {
     candidates: ["Ana", "Bo"],
-    stations: [model.Place { region: "North", registered: 1 }],
+    stations: [model.Station { region: "North", registered: 1 }],
     rows: [row, model.Row { ..row, minute: 5, votes: [1, 0] }],
   })
 

@@ -1,13 +1,13 @@
 import server/scenarios
 import ./chart { chart }
 import ./main { run_on }
-import ./model { Night, Row, Turn, Verdict }
+import ./model { Call, Night, Row }
 import ./picture { Picture, picture_of, precision }
 import ./race { Race }
 import ./samples { at_minute, election_with, mill_and_quay, report }
 import ./timeline { replay }
 
-// One station keeps correcting itself, which makes and withdraws a call by turns.
+// One station keeps correcting itself, which makes and withdraws a call over and over.
 fn flip_flops(minutes: [u8]) -> Election {
   times = minutes.sorted()
   election_with([100, 50], List.filled_by(times.size, at => report(times[at], 0, [
@@ -29,7 +29,7 @@ test "flags stay on the page and never overlap" (minutes: List<u8>) {
   }
 }
 
-test "every change has a line at its time, and only a standing call's is solid" {
+test "every change has a line at its time, and only that of a call that still holds is solid" {
   size = each(1, 2, 20, 21)
   election = flip_flops(List.filled_by(size, minute => u8(minute)))
   timeline = replay(election)
@@ -51,8 +51,8 @@ test "the flags go to the last eight changes" {
 }
 
 // A win has the color of the winner's name.
-fn ink_for(verdict: Verdict, night: Night, picture: Picture) -> Text {
-  match verdict {
+fn ink_for(call: Call, night: Night, picture: Picture) -> Text {
+  match call {
     :win(winner) => picture.label(night.candidates[winner]).get("fill")
     :runoff => svg.ink
     :open => svg.muted
@@ -62,44 +62,47 @@ fn ink_for(verdict: Verdict, night: Night, picture: Picture) -> Text {
 test "the bar is filled just while a result is certain, and pale if that didn't last" (seed: u64) {
   night = Night(seed)
   picture = picture_of(night, each(none, 2))
-  turns = night.turns()
+  changes = night.changes()
   for probe in picture.probes(night) {
     paint = picture.paint_at(picture.label("Result certain"), probe.x)
-    verdict = night.at(probe.minute).verdict()
-    if verdict == :open {
+    call = night.at(probe.minute).call()
+    if call == :open {
       expect paint.get("fill") == svg.wash
     } else {
-      expect paint.get("fill") == ink_for(verdict, night, picture)
-      expect paint.is_pale == turns.any(turn => turn.minute > probe.minute)
+      expect paint.get("fill") == ink_for(call, night, picture)
+      expect paint.is_pale == changes.any(change => change.minute > probe.minute)
     }
   }
 }
 
-fn told(night: Night, turn: Turn) -> Text { "{model.clock(turn.minute)} · {night.news(turn)}" }
+fn told(night: Night, change: model.Change) -> Text {
+  "{model.clock(change.minute)} · {night.change_news(change)}"
+}
 
 test "each change has a line through every panel at its minute, and a flag on it" (seed: u64) {
   night = Night(seed)
   picture = picture_of(night, each(none, 2))
-  turns = night.turns()
+  changes = night.changes()
   frames = picture.frames()
   lines = picture.shapes.filter(shape => shape.tag == "polyline" and shape.tooltip != "")
-  expect lines.map(line => line.tooltip) == turns.map(turn => told(night, turn))
+  expect lines.map(line => line.tooltip) == changes.map(change => told(night, change))
   expect picture.texts().count(label => label.text.get(2) == ':' and label.text.contains(" · "))
-    == turns.size
+    == changes.size
 
-  for at, turn in turns {
-    stands = at == turns.size - 1 and turn.after != :open
+  for at, change in changes {
+    stands = at == changes.size - 1 and change.after != :open
     [top, bottom] = lines[at].corners() else panic("a line has two ends")
-    expect picture.x_of(turn.minute) == top.x and bottom.x == top.x
+    expect picture.x_of(change.minute) == top.x and bottom.x == top.x
     expect frames.all(frame => top.y < frame.top and frame.bottom < bottom.y)
-    expect lines[at].get("stroke") == ink_for(turn.after, night, picture)
+    expect lines[at].get("stroke") == ink_for(change.after, night, picture)
     expect (lines[at].get("stroke-dasharray") == "none") == stands
 
-    warning = if stands or turn.after == :open { "" } else { " (later withdrawn)" }
-    flag = picture.label(told(night, turn) + warning)
+    warning = if stands or change.after == :open { "" } else { " (later withdrawn)" }
+    flag = picture.label(told(night, change) + warning)
     cloth = picture.paint_at(flag, flag.x())
     expect cloth.y() == top.y and picture.paint_at(flag, top.x - precision) == cloth
-    expect cloth.get("fill") == if stands { ink_for(turn.after, night, picture) } else { svg.wash }
+    expect cloth.get("fill")
+      == if stands { ink_for(change.after, night, picture) } else { svg.wash }
   }
 }
 

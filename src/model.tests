@@ -1,12 +1,13 @@
 // Election nights as the volunteers write them down, and what the spec says about each minute of
-// one. This imports nothing from the program, so that it can't share a mistake with it.
+// one. This imports nothing from the program, so that it can't share a mistake with it. Where
+// the two have the same name for something, they mean the same by it.
 import random
 
-pub data Place { region: Text, registered: Int }
+pub data Station { region: Text, registered: Int }
 pub data Row { minute: Int, station: Int, votes: List<Int>, spoiled: Int }
 
 // The rows are in the order of the file, which needn't be that of their times.
-pub data Night { candidates: List<Text>, stations: List<Place>, rows: List<Row> }
+pub data Night { candidates: List<Text>, stations: List<Station>, rows: List<Row> }
 
 // Reports come in from minute 0 to this one, and midnight falls in between.
 pub const last_minute = 7
@@ -22,11 +23,11 @@ pub fn Night.new(seed: u64) -> Night {
   regions: List<Text> = ["North", "South", "Old Town"]
   var night = Night { candidates: names[..2 + rng.below(3)], stations: [], rows: [] }
   for _ in 0..=rng.below(4) {
-    night.stations.push(Place { region: regions[rng.below(3)], registered: rng.below(6) })
+    night.stations.push(Station { region: regions[rng.below(3)], registered: rng.below(6) })
   }
 
   // An election with no voters at all is refused, which input.tests covers.
-  if night.stations.all(place => place.registered == 0) { night.stations[0].registered = 1 }
+  if night.stations.all(listed => listed.registered == 0) { night.stations[0].registered = 1 }
 
   for _ in 0..rng.below(20) {
     station = rng.below(night.stations.size)
@@ -52,10 +53,10 @@ pub fn Night.new(seed: u64) -> Night {
 // After a region's first station, its spaces are doubled.
 pub fn Night.stations_file(self) -> Text {
   var file = "station,region,registered\n"
-  for at, place in @stations {
-    is_first = @stations[..at].all(above => above.region != place.region)
-    region = place.region.replace(" ", if is_first { " " } else { "  " })
-    file.add("Station {at},{region},{place.registered}\n")
+  for at, listed in @stations {
+    is_first = @stations[..at].all(above => above.region != listed.region)
+    region = listed.region.replace(" ", if is_first { " " } else { "  " })
+    file.add("Station {at},{region},{listed.registered}\n")
   }
 
   file
@@ -145,23 +146,23 @@ pub fn Share.rounded(self) -> Text {
 }
 
 // The count at one minute, and every set of votes that it could end with.
-pub data Standing { votes: List<Int>, missing: Int, finishes: List<List<Int>> }
+pub data Tally { votes: List<Int>, missing: Int, finishes: List<List<Int>> }
 
-pub fn Standing.new(votes: [Int], missing: Int) -> Standing {
-  Standing { votes, missing, finishes: finishes(votes, missing) }
+pub fn Tally.new(votes: [Int], missing: Int) -> Tally {
+  Tally { votes, missing, finishes: finishes(votes, missing) }
 }
 
-pub fn Night.at(self, minute: Int) -> Standing {
+pub fn Night.at(self, minute: Int) -> Tally {
   var votes = List.filled(@candidates.size, 0), missing = 0
-  for station, place in @stations {
+  for station, listed in @stations {
     if @is_in(station, minute) and @latest(station, minute) is some(row) {
       for candidate, more in row.votes { votes[candidate] += more }
     } else {
-      missing += place.registered
+      missing += listed.registered
     }
   }
 
-  Standing(votes, missing)
+  Tally(votes, missing)
 }
 
 // Whoever isn't given to a candidate has stayed at home or spoiled their ballot.
@@ -175,10 +176,11 @@ fn finishes(votes: [Int], missing: Int) -> List<List<Int>> {
   found
 }
 
-pub type Verdict = open | runoff | win(Int)
+// The result that's certain. It's open while the finishes disagree.
+pub type Call = open | runoff | win(Int)
 
-pub fn Standing.verdict(self) -> Verdict {
-  var endings = List<Verdict>()
+pub fn Tally.call(self) -> Call {
+  var endings = List<Call>()
   for finish in @finishes {
     winner = finish.find_where(votes => votes > finish.sum() - votes)
     endings.push_unique(if winner is some(found) { :win(found) } else { :runoff })
@@ -187,10 +189,10 @@ pub fn Standing.verdict(self) -> Verdict {
   if endings is [only] { only } else { :open }
 }
 
-// What the ticket calls a candidate's standing.
-pub type Fate = in_doubt | through | out
+// Whether a candidate is sure to win or reach the runoff, or sure to do neither.
+pub type Standing = in_doubt | through | out
 
-pub fn Standing.fate(self, candidate: Int, places: Int) -> Fate {
+pub fn Tally.standing(self, candidate: Int, places: Int) -> Standing {
   var is_through = true, is_out = true
   for finish in @finishes {
     winner = finish.find_where(votes => votes > finish.sum() - votes)
@@ -207,22 +209,22 @@ pub fn Standing.fate(self, candidate: Int, places: Int) -> Fate {
   if is_through { :through } else if is_out { :out } else { :in_doubt }
 }
 
-pub fn Standing.votes_needed(self, candidate: Int, places: Int) -> Int? {
+pub fn Tally.votes_needed(self, candidate: Int, places: Int) -> Int? {
   for more in 0..=@missing {
     var votes = copy @votes
     votes[candidate] += more
-    if Standing(votes, @missing - more).fate(candidate, places) == :through { return more }
+    if Tally(votes, @missing - more).standing(candidate, places) == :through { return more }
   }
 
   none
 }
 
-pub fn Standing.share(self, candidate: Int) -> Share {
+pub fn Tally.share(self, candidate: Int) -> Share {
   Share { part: @votes[candidate], whole: @votes.sum() }
 }
 
 // The worst and the best finish. Both are zero if the count has ended with no votes.
-pub fn Standing.range(self, candidate: Int) -> (Share, Share) {
+pub fn Tally.range(self, candidate: Int) -> (Share, Share) {
   shares = @finishes
     .map(finish => Share { part: finish[candidate], whole: finish.sum() })
     .filter(share => share.whole > 0)
@@ -238,16 +240,16 @@ pub fn Standing.range(self, candidate: Int) -> (Share, Share) {
 
 // In the order of the stations file.
 pub fn Night.regions(self) -> List<Text> {
-  Set.of(@stations.map(place => copy place.region)).keys()
+  Set.of(@stations.map(listed => copy listed.region)).keys()
 }
 
 // How many of the voters are at counted stations, in one region or else everywhere.
 pub fn Night.counted(self, minute: Int, region: Str? = none) -> Share {
   var counted = Share { part: 0, whole: 0 }
-  for station, place in @stations {
-    if region is some(name) and name != place.region { continue }
-    counted.whole += place.registered
-    if @is_in(station, minute) { counted.part += place.registered }
+  for station, listed in @stations {
+    if region is some(name) and name != listed.region { continue }
+    counted.whole += listed.registered
+    if @is_in(station, minute) { counted.part += listed.registered }
   }
 
   counted
@@ -270,63 +272,63 @@ pub fn Night.representation(self, region: Str, minute: Int) -> Text {
   "fair share or more"
 }
 
-// A minute at which the verdict changed.
-pub data Turn { minute: Int, before: Verdict, after: Verdict }
+// A minute at which the call changed.
+pub data Change { minute: Int, before: Call, after: Call }
 
-pub fn Night.turns(self) -> List<Turn> {
-  var turns = List<Turn>(), before = @at(-1).verdict()
+pub fn Night.changes(self) -> List<Change> {
+  var changes = List<Change>(), before = @at(-1).call()
   for minute in 0..=last_minute {
-    after = @at(minute).verdict()
-    if after != before { turns.push(Turn { minute, before, after }) }
+    after = @at(minute).call()
+    if after != before { changes.push(Change { minute, before, after }) }
     before = after
   }
 
-  turns
+  changes
 }
 
-pub fn Night.news(self, turn: Turn) -> Text {
-  if turn.after == :open { return "Call withdrawn by a correction" }
-  called = @announce(turn.after)
-  if turn.before == :open { called } else { "Call reversed by a correction. {called}" }
+pub fn Night.change_news(self, change: Change) -> Text {
+  if change.after == :open { return "Call withdrawn by a correction" }
+  called = @announce(change.after)
+  if change.before == :open { called } else { "Call reversed by a correction. {called}" }
 }
 
 pub fn Night.headline(self) -> Text {
-  if @turns().last() is some(turn) and turn.after != :open {
-    return "{@announce(turn.after)}, since {clock(turn.minute)}"
+  if @changes().last() is some(change) and change.after != :open {
+    return "{@announce(change.after)}, since {clock(change.minute)}"
   }
 
   if @rows.is_empty() { "No reports yet" } else { "No result is certain yet" }
 }
 
-fn Night.announce(self, verdict: Verdict) -> Text {
-  if verdict is :win(winner) {
+fn Night.announce(self, call: Call) -> Text {
+  if call is :win(winner) {
     "{@candidates[winner]} is certain to win"
   } else {
     "A runoff is certain"
   }
 }
 
-// A minute at which a candidate's fate changed.
-pub data Shift { minute: Int, candidate: Int, before: Fate, after: Fate }
+// A minute at which a candidate's standing changed.
+pub data Turn { minute: Int, candidate: Int, before: Standing, after: Standing }
 
 // In time order, and then in the order of the columns.
-pub fn Night.shifts(self, places: Int) -> List<Shift> {
-  var shifts = List<Shift>(), fates = List.filled(@candidates.size, Fate.in_doubt)
+pub fn Night.turns(self, places: Int) -> List<Turn> {
+  var turns = List<Turn>(), standings = List.filled(@candidates.size, Standing.in_doubt)
   for minute in -1..=last_minute {
-    standing = @at(minute)
-    for candidate, edit before in fates {
-      after = standing.fate(candidate, places)
-      if after != before { shifts.push(Shift { minute, candidate, before, after }) }
+    tally = @at(minute)
+    for candidate, edit before in standings {
+      after = tally.standing(candidate, places)
+      if after != before { turns.push(Turn { minute, candidate, before, after }) }
       before = after
     }
   }
 
-  shifts
+  turns
 }
 
-pub fn Night.shift_news(self, shift: Shift) -> Text {
-  name = @candidates[shift.candidate]
-  match (shift.before, shift.after) {
+pub fn Night.turn_news(self, turn: Turn) -> Text {
+  name = @candidates[turn.candidate]
+  match (turn.before, turn.after) {
     (:in_doubt, :through) => "{name} is through"
     (:in_doubt, :out) => "{name} is out"
     (_, :through) => "{name} is through, after a correction"
@@ -337,12 +339,12 @@ pub fn Night.shift_news(self, shift: Shift) -> Text {
 
 // The line under the headline, if there is one.
 pub fn Night.lineup(self, places: Int) -> Text? {
-  standing = @at(last_minute)
-  if standing.verdict() != :runoff { return none }
+  tally = @at(last_minute)
+  if tally.call() != :runoff { return none }
 
   var through = List<Text>(), contending = List<Text>()
   for candidate, name in @candidates {
-    match standing.fate(candidate, places) {
+    match tally.standing(candidate, places) {
       :through => through.push(name)
       :in_doubt => contending.push(name)
       :out => {}
@@ -356,15 +358,15 @@ pub fn Night.lineup(self, places: Int) -> Text? {
 
 // The words that end a candidate's line.
 pub fn Night.last_words(self, candidate: Int, places: Int) -> Text {
-  standing = @at(last_minute)
-  since = @shifts(places).last_where(shift => shift.candidate == candidate)?.minute else -1
-  match standing.fate(candidate, places) {
+  tally = @at(last_minute)
+  since = @turns(places).last_where(turn => turn.candidate == candidate)?.minute else -1
+  match tally.standing(candidate, places) {
     :through => "through since {clock(since)}"
     :out => "out since {clock(since)}"
-    :in_doubt => match standing.votes_needed(candidate, places) {
+    :in_doubt => match tally.votes_needed(candidate, places) {
       some(1) => "needs 1 more vote to be through"
       some(more) => "needs {more} more votes to be through"
-      none if standing.missing > 0 => "can at best tie for a place"
+      none if tally.missing > 0 => "can at best tie for a place"
       none => "tied for a place"
     }
   }
@@ -373,11 +375,11 @@ pub fn Night.last_words(self, candidate: Int, places: Int) -> Text {
 // The tests that draw on these nights would pass idly if nothing happened in them.
 test "the nights are eventful" {
   nights = List.filled_by(40, seed => Night(u64(seed)))
-  turns = nights.flat_map(night => night.turns())
-  expect turns.count(turn => turn.after is :win(_)) >= 10
-  expect turns.count(turn => turn.after == :runoff) >= 10
-  expect turns.count(turn => turn.after == :open) >= 5
-  expect turns.count(turn => turn.before != :open and turn.after != :open) >= 5
+  changes = nights.flat_map(night => night.changes())
+  expect changes.count(change => change.after is :win(_)) >= 10
+  expect changes.count(change => change.after == :runoff) >= 10
+  expect changes.count(change => change.after == :open) >= 5
+  expect changes.count(change => change.before != :open and change.after != :open) >= 5
 
   only_spoiled_ballots_are_too_many = nights.sum(
     night => night.rows.count(
@@ -392,8 +394,8 @@ test "the nights are eventful" {
   shades = nights.flat_map(night => night.regions().map(name => night.representation(name, 5)))
   expect Set.of(shades).size == 4
 
-  shifts = nights.flat_map(night => night.shifts(2))
-  expect Set.of(shifts.map(shift => (shift.before, shift.after))).size == 6
+  turns = nights.flat_map(night => night.turns(2))
+  expect Set.of(turns.map(turn => (turn.before, turn.after))).size == 6
 
   var ignored = 0, repeats = 0
   for night in nights {

@@ -176,7 +176,7 @@ pub fn Picture.x_of(self, minute: Int) -> F64? {
   x
 }
 
-// A place to look, and the minute whose count it should show.
+// Where to look, and the minute whose count it should show.
 pub data Probe { x: F64, minute: Int }
 
 // Looks at both ends of the plot, just before and after each minute, and halfway to the next.

@@ -53,18 +53,18 @@ test "at every minute, each bar shows its candidate's standing as the legend doe
   night = Night(seed)
   places = 2 + Int(seed % 3)
   picture = picture_of(night, places)
-  shifts = night.shifts(places)
+  turns = night.turns(places)
   probes = picture.probes(night)
   for frame in picture.frames() {
     name = name_in(frame, night).text
-    own = shifts.filter(shift => night.candidates[shift.candidate] == name)
+    own = turns.filter(turn => night.candidates[turn.candidate] == name)
     bar = bar_under(frame, picture)
     for probe in probes {
       layers = bar.filter(rect => rect.patch().left < probe.x < rect.patch().right)
-      began = own.last_where(shift => shift.minute <= probe.minute)
-      if began is some(shift) and shift.after != :in_doubt {
-        var meaning = "{shift.after.name}"
-        var tooltip = "{model.clock(shift.minute)} · {night.shift_news(shift)}"
+      began = own.last_where(turn => turn.minute <= probe.minute)
+      if began is some(turn) and turn.after != :in_doubt {
+        var meaning = "{turn.after.name}"
+        var tooltip = "{model.clock(turn.minute)} · {night.turn_news(turn)}"
         if own.first_where(later => later.minute > probe.minute) is some(ending) {
           meaning += ", until a correction"
           tooltip += " (taken back at {model.clock(ending.minute)})"

@@ -33,12 +33,12 @@ test "standings change at just the minutes that trying every finish gives" (seed
   night = Night(seed)
   places = each(2, 3, 4)
   election = parse_reports(night.reports_file(), parse_stations(night.stations_file()))
-  shifts = night.shifts(places)
+  expected = night.turns(places)
   for candidate, runner in Race(replay(election), places).runners {
     expect runner.turns.map(turn => "{words.clock(turn.time)} {turn.before} {turn.after}")
-      == shifts
-        .filter(shift => shift.candidate == candidate)
-        .map(shift => "{model.clock(shift.minute)} {shift.before} {shift.after}")
+      == expected
+        .filter(turn => turn.candidate == candidate)
+        .map(turn => "{model.clock(turn.minute)} {turn.before} {turn.after}")
   }
 }
 

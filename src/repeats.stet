@@ -1,4 +1,4 @@
-// Leaves out the reports that we've already had, such as a second phone call with the same figures.
+// Leaves out the reports that we've already had, such as the same figures phoned in a second time.
 import ./election { Ballots, Election, Report }
 import ./timeline { entries_at, latest_ballots }
 

@@ -4,8 +4,8 @@ import ./model { Night }
 import ./samples { Phoned, at_minute, election_with, report, stations_with, tiny_election }
 
 // "A1 B2" is one station's reports: the figures A at minute 1, and then B at minute 2.
-fn one_station(calls: Str) -> Election {
-  election_with([100], calls.words().map(call => report(call[1] - '0', 0, [call[0] - 'A', 5, 5])))
+fn one_station(phoned: Str) -> Election {
+  election_with([100], phoned.words().map(code => report(code[1] - '0', 0, [code[0] - 'A', 5, 5])))
 }
 
 test "a repeat is ignored, unless it takes its station back" {

@@ -54,10 +54,10 @@ data Small { votes: [Votes; 6], missing: Missing }
 test "every standing agrees with trying every finish" (small: Small) {
   votes = small.votes[..each(2..=6)]
   tally = Tally { votes: votes.map(each => Size(each)), outstanding: small.missing }
-  count = model.Standing(votes.map(each => Int(each)), small.missing)
+  modeled = model.Tally(votes.map(each => Int(each)), small.missing)
   for places in 2..=votes.size + 1 {
     for candidate, found in standings(tally, places) {
-      expect found.name == count.fate(candidate, places).name
+      expect found.name == modeled.standing(candidate, places).name
     }
   }
 }
@@ -65,10 +65,10 @@ test "every standing agrees with trying every finish" (small: Small) {
 test "the votes needed agree with trying every number" (small: Small) {
   votes = small.votes[..each(2..=4)]
   tally = Tally { votes: votes.map(each => Size(each)), outstanding: small.missing }
-  count = model.Standing(votes.map(each => Int(each)), small.missing)
+  modeled = model.Tally(votes.map(each => Int(each)), small.missing)
   for places in 2..=votes.size {
     for candidate in 0..votes.size {
-      expect votes_needed(tally, places, candidate) == count.votes_needed(candidate, places)
+      expect votes_needed(tally, places, candidate) == modeled.votes_needed(candidate, places)
     }
   }
 }

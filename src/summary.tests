@@ -50,31 +50,33 @@ test "a name can't add a line of its own to the summary" with scenarios {
 }
 
 fn expected_summary(night: Night, places: Int?) -> Text {
-  turns = night.turns()
-  shifts = places.map(number => night.shifts(number)) else []
+  changes = night.changes()
+  turns = places.map(number => night.turns(number)) else []
   var lines = List<Text>()
   for minute in 0..=last_minute {
-    news = turns.filter(turn => turn.minute == minute).map(turn => night.news(turn))
-      + shifts.filter(shift => shift.minute == minute).map(shift => night.shift_news(shift))
+    news = changes
+        .filter(change => change.minute == minute)
+        .map(change => night.change_news(change))
+      + turns.filter(turn => turn.minute == minute).map(turn => night.turn_news(turn))
     lines.append(news.map(told => "{model.clock(minute)} {told}"))
   }
 
   lines.push(night.headline())
   if places is some(number) and night.lineup(number) is some(line) { lines.push(line) }
 
-  standing = night.at(last_minute)
+  tally = night.at(last_minute)
   for candidate, name in night.candidates {
-    (worst, best) = standing.range(candidate)
+    (worst, best) = tally.range(candidate)
     range = "can finish {worst.rounded_down()} to {best.rounded_up()}"
-    share = standing.share(candidate).rounded()
-    prospects = if standing.missing == 0 { night.closing_words() } else { range }
+    share = tally.share(candidate).rounded()
+    prospects = if tally.missing == 0 { night.closing_words() } else { range }
     ending = places.map(number => ", {night.last_words(candidate, number)}") else ""
     lines.push("  {name}: {share}, {prospects}{ending}")
   }
 
-  for station, place in night.stations {
+  for station, listed in night.stations {
     if night.latest(station, last_minute) is some(row) and night.is_impossible(row) {
-      voters = place.registered.with_noun("voter")
+      voters = listed.registered.with_noun("voter")
       lines.push("Station {station} stays outstanding: more votes than its {voters}")
     }
   }

@@ -170,16 +170,16 @@ pub spec fn is_explained(reports: [Report], before: Tally, after: Tally, time: M
 pub fn Timeline.changes(self) -> List<Change> {
   claim result == range_list(0, @steps.size).filter_map(at => change_at(@steps, at))
 
-  var changes = List<Change>(), standing: Outcome? = none
+  var changes = List<Change>(), previous: Outcome? = none
   for done, step in @steps {
-    invariant standing == call_before(@steps, done)
+    invariant previous == call_before(@steps, done)
 
     called = step.tally.call()
-    if called != standing {
-      changes.push(Change { time: step.time, withdrawn: standing, called })
+    if called != previous {
+      changes.push(Change { time: step.time, withdrawn: previous, called })
     }
 
-    standing = called
+    previous = called
   }
 
   changes

@@ -54,7 +54,7 @@ test "at every minute, the call that stands is the only outcome possible" (phone
   changes = replay(election).changes()
   for minute in 0..=2 {
     time = at_minute(minute)
-    standing = changes.last_where(change => change.time <= time)?.called
-    expect standing == call_by_trying_everything(election, time)
+    called = changes.last_where(change => change.time <= time)?.called
+    expect called == call_by_trying_everything(election, time)
   }
 }
