@@ -37,6 +37,21 @@ pub fn Axis.x(self, moment: Moment) -> F64 {
   plot_left + (plot_right - plot_left) * (moment - @start).float_seconds() / @length.float_seconds()
 }
 
+// Where a stretch of time lies across the plot.
+pub data Span { left: F64, right: F64 }
+
+// The stretches that begin at these times. Each runs to the next, and the last to the plot's edge.
+pub fn Axis.spans(self, starts: [Moment]) -> List<Span> {
+  edges = starts.map(start => @x(start))
+  List.filled_by(edges.size, at => Span {
+    left: edges[at],
+    right: edges.get(at + 1) else plot_right,
+  })
+}
+
+// This is never rounded to nothing, or a run of short stretches would leave a hole in a bar.
+pub fn Span.visible_width(self) -> F64 { max(@right - @left, 0.1) }
+
 pub fn Axis.grid(self, top: F64, bottom: F64) -> Html {
   Html.join(@ticks.map(tick => svg.down(@x(tick), top, bottom, Pen { color: svg.grid })))
 }
@@ -59,6 +74,14 @@ fn label(x: F64, y: F64, text: Str) -> Html {
   width = svg.Font.small.width(text)
   patch = svg.rect(x - width / 2.0, y - 12.0, width, 15.0, svg.paper)
   Html.join([patch, svg.text(x, y, text, anchor: :middle)])
+}
+
+test "a stretch runs to the next, and the last to the edge of the plot" {
+  axis = Axis { start: Moment.epoch(), length: 2h, ticks: [] }
+  middle = (plot_left + plot_right) / 2.0
+  expect axis.spans([]).is_empty()
+  expect axis.spans([Moment.epoch(), Moment.epoch() + 1h])
+    == [Span { left: plot_left, right: middle }, Span { left: middle, right: plot_right }]
 }
 
 test "ticks fall on round times" {

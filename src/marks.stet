@@ -101,11 +101,10 @@ fn Flag.draw(self, top: F64, background: Str, foreground: Str) -> Html {
 pub fn call_lane(election: Election, changes: [Change], axis: Axis, top: F64) -> Html {
   var shapes = svg.text(margin, top + 13.0, "Result certain")
   shapes.add(svg.rect(plot_left, top, plot_right - plot_left, 18.0, svg.wash))
-  for at, change in changes {
+  for at, span in axis.spans(changes.map(change => change.time)) {
+    change = changes[at]
     if change.called is none { continue }
-    left = axis.x(change.time)
-    right = changes.get(at + 1).map(next => axis.x(next.time)) else plot_right
-    var bar = svg.rect(left, top, right - left, 18.0, color(change.called))
+    var bar = svg.rect(span.left, top, span.visible_width(), 18.0, color(change.called))
     if at < changes.size - 1 { bar = svg.pale(bar) }
     shapes.add(svg.with_tooltip(caption(election, change), bar))
   }

@@ -21,14 +21,12 @@ pub fn bar(
   top: F64,
 ) -> Html {
   var shapes = svg.rect(plot_left, top, plot_right - plot_left, bar_height, svg.wash)
-  for at, turn in turns {
+  for at, span in axis.spans(turns.map(turn => turn.time)) {
+    turn = turns[at]
     if turn.after == :in_doubt { continue }
-    next = turns.get(at + 1)
-    left = axis.x(turn.time)
-    right = next.map(ending => axis.x(ending.time)) else plot_right
-    var shape = stretch(turn.after, left, top, right - left, color)
+    var shape = stretch(turn.after, span.left, top, span.visible_width(), color)
     var tooltip = "{words.when(election, turn.time)} · {words.turn(election, candidate, turn)}"
-    if next is some(ending) {
+    if turns.get(at + 1) is some(ending) {
       shape = svg.pale(shape)
       tooltip += " (taken back at {words.when(election, ending.time)})"
     }

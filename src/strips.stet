@@ -54,12 +54,11 @@ fn progress(coverage: Coverage) -> Text {
 // stretches meet exactly, however short they are.
 fn strip(stretches: [Stretch], axis: Axis, y: F64) -> Html {
   var shapes = svg.rect(plot_left, y, plot_right - plot_left, strip_height, color(:even))
-  for at, stretch in stretches {
-    if stretch.shortfall == :even { continue }
-    left = axis.x(stretch.since).round()
-    right = stretches.get(at + 1).map(next => axis.x(next.since).round()) else plot_right
-    if left == right { continue }
-    shapes.add(svg.rect(left, y, right - left, strip_height, color(stretch.shortfall)))
+  for at, span in axis.spans(stretches.map(stretch => stretch.since)) {
+    shortfall = stretches[at].shortfall
+    (left, right) = (span.left.round(), span.right.round())
+    if shortfall == :even or left == right { continue }
+    shapes.add(svg.rect(left, y, right - left, strip_height, color(shortfall)))
   }
 
   // Smoothed edges would leave a pale seam between two stretches.

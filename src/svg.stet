@@ -79,10 +79,9 @@ pub fn hover_area(tooltip: Str, x: F64, y: F64, width: F64, height: F64) -> Html
 // Fades what a correction took back.
 pub fn pale(shape: Html) -> Html { "<g opacity=\"0.35\">{shape}</g>" }
 
-// The width is never rounded to nothing, or a run of short stretches would leave a hole in a bar.
 pub fn rect(x: F64, y: F64, width: F64, height: F64, color: Str) -> Html {
   """
-    <rect x="{px(x)}" y="{px(y)}" width="{px(max(width, 0.1))}" height="{px(height)}" fill="{color}"/>
+    <rect x="{px(x)}" y="{px(y)}" width="{px(width)}" height="{px(height)}" fill="{color}"/>
     """
 }
 
