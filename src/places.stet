@@ -3,12 +3,14 @@ import markup
 import unicode/wrapping
 import ./axis { Axis }
 import ./election { Election }
+import ./legend { Legend, swatch_height, swatch_width }
 import ./race { Turn }
 import ./standing { Places, Standing }
 import ./svg { margin, plot_left, plot_right }
 import ./words
 
-pub const bar_height = 14.0
+// The legend's swatches are pieces of a bar.
+pub const bar_height = swatch_height
 
 // A candidate's bar. It's empty while they're in doubt, and pale where a correction ended a
 // stretch.
@@ -52,7 +54,8 @@ pub fn explanation(places: Places) -> Text {
 }
 
 pub fn legend(top: F64) -> Html {
-  var shapes = svg.text(margin, top + 11.0, "The bar under each panel"), x = plot_left
+  var row = Legend(top)
+  row.add_title("The bar under each panel")
   for (standing, is_pale, meaning) in [
     (Standing.through, false, "through"),
     (Standing.out, false, "out"),
@@ -60,14 +63,14 @@ pub fn legend(top: F64) -> Html {
     (Standing.through, true, "through, until a correction"),
     (Standing.out, true, "out, until a correction"),
   ] {
-    sample = stretch(standing, x, top, 24.0, svg.ink)
-    shapes.add(svg.rect(x, top, 24.0, bar_height, svg.wash))
-    shapes.add(if is_pale { svg.pale(sample) } else { sample })
-    shapes.add(svg.text(x + 31.0, top + 11.0, meaning))
-    x += 46.0 + svg.Font.small.width(meaning)
+    row.add(meaning, x => {
+      empty = svg.rect(x, top, swatch_width, bar_height, svg.wash)
+      sample = stretch(standing, x, top, swatch_width, svg.ink)
+      Html.join([empty, if is_pale { svg.pale(sample) } else { sample }])
+    })
   }
 
-  shapes
+  row.shapes
 }
 
 // Writes a candidate's standing on the left of their panel, clear of the scale's labels.

@@ -2,6 +2,7 @@
 import markup
 import ./axis { Axis }
 import ./election { Election }
+import ./legend { Legend, swatch_height, swatch_width }
 import ./regions { Coverage, Shortfall, Stretch }
 import ./svg { plot_left, plot_right }
 import ./timeline { Timeline }
@@ -66,14 +67,14 @@ fn strip(stretches: [Stretch], axis: Axis, y: F64) -> Html {
 }
 
 pub fn legend(top: F64) -> Html {
-  var shapes: Html = "", x = plot_left
+  var row = Legend(top)
   for shortfall in Shortfall.all {
-    shapes.add(svg.rect(x, top, 24.0, 14.0, color(shortfall)))
-    shapes.add(svg.text(x + 31.0, top + 11.0, meaning(shortfall)))
-    x += 46.0 + svg.Font.small.width(meaning(shortfall))
+    row.add(
+      meaning(shortfall),
+      x => svg.rect(x, top, swatch_width, swatch_height, color(shortfall)),
+    )
   }
 
   note = "A region has its fair share when it makes up as much of the counted stations' voters as of all registered voters."
-  shapes.add(svg.text(plot_left, top + 34.0, note))
-  shapes
+  Html.join([row.shapes, svg.text(plot_left, top + 34.0, note)])
 }
