@@ -3,12 +3,13 @@ import markup
 import unicode/wrapping
 import ./axis { Axis }
 import ./bands
+import ./calls
 import ./election { Election }
 import ./marks
 import ./places
 import ./race { Race }
 import ./strips
-import ./svg { margin, page_width, plot_left, plot_right, px }
+import ./svg { lane_spacing, margin, page_width, plot_left, plot_right, px }
 import ./timeline { Timeline }
 import ./words
 
@@ -31,18 +32,15 @@ pub fn chart(election: Election, timeline: Timeline, race: Race? = none) -> Text
     page.add(places.legend(page.y + 6.0), 6.0 + places.bar_height)
   }
 
-  flags = marks.place_flags(election, changes, axis)
-  page.y += 18.0 + marks.flags_height(flags)
+  flags = calls.arrange_flags(election, changes, axis)
+  page.y += 18.0 + calls.flags_height(flags)
   top = page.y
-  page.add(marks.call_lane(election, changes, axis, page.y), marks.lane_height)
+  page.add(calls.lane(election, changes, axis, page.y), lane_spacing)
   var tooltips: Html = ""
-  for (name, symbol, reports) in [
-    ("Corrections", "◆", election.corrections()),
-    ("More votes than voters", "×", election.impossible_reports()),
-  ] {
-    if reports.is_empty() { continue }
-    tooltips.add(marks.report_tooltips(election, reports, axis, page.y))
-    page.add(marks.report_lane(name, symbol, reports, axis, page.y), marks.lane_height)
+  for lane in marks.lanes(election) {
+    drawn = lane.draw(election, axis, page.y)
+    page.add(take drawn.shapes, lane_spacing)
+    tooltips.add(drawn.tooltips)
   }
 
   page.y += 14.0
@@ -53,8 +51,8 @@ pub fn chart(election: Election, timeline: Timeline, race: Race? = none) -> Text
   page.y += 6.0
   page.add(strips.draw(election, timeline, axis, page.y), strips.height(election))
 
-  // The marks pass over the bands and the strips, and under the times between them.
-  page.add(marks.draw(election, changes, flags, axis, top, page.y), 0.0)
+  // The calls' lines pass over the bands and the strips, and under the times between them.
+  page.add(calls.lines_and_flags(election, changes, flags, axis, top, page.y), 0.0)
   page.add(tooltips, 0.0)
   page.add(times_under_bands, 0.0)
   page.add(axis.labels(page.y), 52.0)

@@ -1,6 +1,6 @@
 import ./model { Night, last_minute }
 import ./picture { Patch, Picture, Spot, picture_of }
-import ./samples { Phoned, election_with, report, tiny_election }
+import ./samples { Phoned, crowded_night, election_with, report, tiny_election }
 import ./timeline { replay }
 
 fn drawn(election: Election) -> Text { chart(election, replay(election)) }
@@ -185,4 +185,11 @@ test "a long list of contenders wraps, with room to spare" {
   rows = lines[1..4].map(line => line.text)
   expect rows.join(" ") == "Contending: {names.join(", ")}."
   expect rows.all(row => margin + 1.1 * svg.Font.name.width(row) < page_width)
+}
+
+test "a stretch of a bar is never drawn with no width, however soon the next begins" {
+  election = crowded_night(List.filled(40, each(1ms, 1s, 2s, 3s)))
+  timeline = replay(election)
+  picture = Picture(chart(election, timeline, Race(timeline, 2)))
+  expect picture.shapes.all(shape => shape.tag != "rect" or shape.number("width") > 0.0)
 }

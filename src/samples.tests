@@ -49,3 +49,18 @@ pub fn tiny_election(phoned: [Phoned]) -> Election {
     each.cy,
   ])))
 }
+
+// A night of at least ten hours, so a minute is about a pixel. After each gap, another station
+// corrects itself to more votes than voters, while the first one makes or withdraws a call.
+pub fn crowded_night(gaps: [Duration]) -> Election {
+  var reports: List<Report> = [report(0, 0, [9, 5, 5]), report(600, 1, [1, 0, 0])]
+  var time = at_minute(100)
+  for at, gap in gaps {
+    time += gap
+    reports.push(report(0, at + 2, [1, 0, 0]))
+    reports.push(Report { ..report(0, at + 2, [2, 0, 0]), time })
+    reports.push(Report { ..report(0, 0, [if at % 2 == 0 { 9000 } else { 9 }, 5, 5]), time })
+  }
+
+  election_with([Size(10_000)] + List.filled(gaps.size + 1, Size(1)), reports)
+}

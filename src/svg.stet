@@ -7,6 +7,10 @@ pub const margin = 32.0
 pub const plot_left = 256.0
 pub const plot_right = 1076.0
 
+// The lanes are the rows above the panels: one for the calls, and one for each kind of mark.
+pub const lane_height = 18.0
+pub const lane_spacing = 24.0
+
 pub const paper = "#ffffff"
 pub const wash = "#eef1f4"
 pub const ink = "#1f2933"
