@@ -1,15 +1,5 @@
 import ./model { Night, Share, last_minute }
-import ./picture { Frame, Shape, picture_of }
-
-fn name_in(frame: Frame, night: Night) -> Shape {
-  [name] = frame.shapes.filter(shape => night.candidates.has(shape.text))
-    else panic("a panel has one name")
-  name
-}
-
-fn candidate_in(frame: Frame, night: Night) -> Int {
-  night.candidates.find(name_in(frame, night).text) else panic("the name is a candidate's")
-}
+import ./picture { picture_of }
 
 test "at every minute, each panel shows its own candidate's band and share" (seed: u64) {
   night = Night(seed)
@@ -19,8 +9,8 @@ test "at every minute, each panel shows its own candidate's band and share" (see
   for probe in picture.probes(night) {
     tally = night.at(probe.minute)
     for frame in frames {
-      candidate = candidate_in(frame, night)
-      ink = name_in(frame, night).get("fill")
+      candidate = frame.candidate(night)
+      ink = frame.name(night).get("fill")
       tints = frame.shapes.filter(shape => shape.tag == "polygon")
       lines = frame.shapes.filter(shape => shape.get("stroke") == ink)
       edges = lines.filter(line => line.number("stroke-width") < 2.0)
@@ -41,9 +31,9 @@ test "the panels go by votes, and each gives its candidate's latest figures" (se
   night = Night(seed)
   tally = night.at(last_minute)
   frames = picture_of(night).frames()
-  order = frames.map(frame => candidate_in(frame, night))
+  order = frames.map(frame => frame.candidate(night))
   expect order == List.filled_by(night.candidates.size, at => at).sorted_by(at => -tally.votes[at])
-  expect Set.of(frames.map(frame => name_in(frame, night).get("fill"))).size == frames.size
+  expect Set.of(frames.map(frame => frame.name(night).get("fill"))).size == frames.size
 
   for rank, frame in frames {
     candidate = order[rank]

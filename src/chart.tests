@@ -1,27 +1,23 @@
 import ./model { Night, last_minute }
-import ./picture { Patch, Picture, Spot, picture_of }
+import ./picture { Patch, Picture, Shape, Spot, picture_of }
 import ./samples { Phoned, crowded_night, election_with, report, tiny_election }
 import ./timeline { replay }
 
 fn drawn(election: Election) -> Text { chart(election, replay(election)) }
 
-// The heights of the corners of each shape that has `marker` among its attributes.
-fn heights(picture: Str, marker: Str) -> List<List<F64>> {
-  tags = picture.split('<').filter(tag => tag.contains(marker))
-  tags.map(tag => {
-    points = tag.split('"').get(1) else panic("the points come first")
-    points.words().map(point => point.cut(',').1?.to_float() else panic("a point is x,y"))
-  })
+fn bands_in(source: Str) -> List<Shape> {
+  Picture(source).shapes.filter(shape => shape.tag == "polygon")
 }
 
-const band_marker = "polygon points"
-const share_marker = `stroke-width="2.4"`
+fn share_lines_in(source: Str) -> List<Shape> {
+  Picture(source).shapes.filter(shape => shape.get("stroke-width") == "2.4")
+}
 
 test "the leader's band and share are drawn to scale" {
   picture =
     drawn(election_with([50, 30, 20], [report(0, 0, [10, 40, 0]), report(9, 1, [10, 20, 0])]))
-  band = heights(picture, band_marker)[0]
-  share = heights(picture, share_marker)[0]
+  band = bands_in(picture)[0].corners().map(corner => corner.y)
+  share = share_lines_in(picture)[0].corners().map(corner => corner.y)
   (top, bottom) = (band[0], band[band.size - 1])
   var percents = (band + share).map(y => (100.0 * (bottom - y) / (bottom - top)).to_fixed(0))
   percents.dedup()
@@ -35,7 +31,7 @@ test "the leader's band and share are drawn to scale" {
 
 test "the share has a gap while a correction leaves no votes counted" {
   reports = [report(0, 0, [1, 2, 3]), report(1, 0, [99, 2, 3]), report(2, 0, [9, 2, 3])]
-  expect heights(drawn(election_with([50], reports)), share_marker).size == 2 * 3
+  expect share_lines_in(drawn(election_with([50], reports))).size == 2 * 3
 }
 
 test "before any report, anything is possible" {
@@ -54,7 +50,7 @@ test "a name can't break the picture" {
 
 test "any count can be drawn" (phoned: List<Phoned>) {
   picture = drawn(tiny_election(phoned))
-  expect heights(picture, band_marker).size == 3
+  expect bands_in(picture).map(band => band.corners().is_empty()) == [false, false, false]
   expect not ["NaN", "inf", "Inf", "=\"-"].any(bad => picture.contains(bad))
 }
 

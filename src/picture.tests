@@ -227,6 +227,17 @@ fn nearest(heights: [F64], y: F64) -> F64 {
   heights.min_by(height => (height - y).abs()) else panic("a label has a line")
 }
 
+// The label with the name of the panel's candidate.
+pub fn Frame.name(self, night: Night) -> Shape {
+  [name] =
+    @shapes.filter(shape => night.candidates.has(shape.text)) else panic("a panel has one name")
+  name
+}
+
+pub fn Frame.candidate(self, night: Night) -> Int {
+  night.candidates.find(@name(night).text) else panic("the name is a candidate's")
+}
+
 // Whether `heights` are just these shares, which go from the highest to the lowest.
 pub fn Frame.shows(self, heights: [F64], shares: [Share]) -> Bool {
   if heights.size != shares.size { return false }

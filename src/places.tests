@@ -1,11 +1,6 @@
 import ./model { Night }
 import ./picture { Frame, Picture, Shape, picture_of }
 
-fn name_in(frame: Frame, night: Night) -> Shape {
-  frame.shapes.first_where(shape => night.candidates.has(shape.text))
-    else panic("a panel has a name")
-}
-
 // The rectangles just under a panel, in the order that they're painted in.
 fn bar_under(frame: Frame, picture: Picture) -> List<Shape> {
   picture.shapes.filter(
@@ -56,8 +51,8 @@ test "at every minute, each bar shows its candidate's standing as the legend doe
   turns = night.turns(places)
   probes = picture.probes(night)
   for frame in picture.frames() {
-    name = name_in(frame, night).text
-    own = turns.filter(turn => night.candidates[turn.candidate] == name)
+    candidate = frame.candidate(night)
+    own = turns.filter(turn => turn.candidate == candidate)
     bar = bar_under(frame, picture)
     for probe in probes {
       layers = bar.filter(rect => rect.patch().left < probe.x < rect.patch().right)
@@ -93,7 +88,7 @@ test "the chart has the summary's words, under the headline and in each panel" (
   for at, without in plain.frames() {
     usual = without.shapes.filter(shape => shape.tag == "text").map(shape => shape.text)
     labels = frames[at].shapes.filter(shape => shape.tag == "text").map(shape => shape.text)
-    candidate = night.candidates.find(name_in(without, night).text) else panic("it's a candidate")
+    candidate = without.candidate(night)
     expect labels[..usual.size] == usual
     expect labels[usual.size..].join(" ") == night.last_words(candidate, places)
   }

@@ -20,8 +20,12 @@ pub const eventful_reports = """
 
 pub fn at_minute(minute: Int) -> Moment { Moment.epoch() + 1m * minute }
 
+pub fn report_at(time: Moment, station: Size, take votes: List<Size>) -> Report {
+  Report { time, station, ballots: Ballots { votes } }
+}
+
 pub fn report(minute: Int, station: Size, take votes: List<Size>) -> Report {
-  Report { time: at_minute(minute), station, ballots: Ballots { votes } }
+  report_at(at_minute(minute), station, votes)
 }
 
 // The stations alternate between the two regions.
@@ -58,8 +62,8 @@ pub fn crowded_night(gaps: [Duration]) -> Election {
   for at, gap in gaps {
     time += gap
     reports.push(report(0, at + 2, [1, 0, 0]))
-    reports.push(Report { ..report(0, at + 2, [2, 0, 0]), time })
-    reports.push(Report { ..report(0, 0, [if at % 2 == 0 { 9000 } else { 9 }, 5, 5]), time })
+    reports.push(report_at(time, at + 2, [2, 0, 0]))
+    reports.push(report_at(time, 0, [if at % 2 == 0 { 9000 } else { 9 }, 5, 5]))
   }
 
   election_with([Size(10_000)] + List.filled(gaps.size + 1, Size(1)), reports)

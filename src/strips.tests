@@ -1,7 +1,7 @@
 import ./election { Report }
 import ./model { Night, last_minute }
 import ./picture { Picture, Probe, picture_of }
-import ./samples { Few, at_minute, election_with, report }
+import ./samples { Few, at_minute, election_with, report, report_at }
 import ./timeline { replay }
 
 // The North has stations 0 and 2, and the South has 1 and 3.
@@ -114,7 +114,7 @@ fn restless_south(bursts: [Burst]) -> Election {
       time += waits[burst.wait]
       is_in[burst.station] = not is_in[burst.station]
       votes: Size = if is_in[burst.station] { 1 } else { 99 }
-      reports.push(Report { ..report(0, 2 * burst.station + 1, [votes, 0, 0]), time })
+      reports.push(report_at(time, 2 * burst.station + 1, [votes, 0, 0]))
     }
   }
 
