@@ -1,6 +1,6 @@
-// What through and out mean, judged against every way that the count can finish, and the lemmas
-// that bring that down to a few sums. None of this is built into the program.
-import ./tally { Tally }
+// A finish is one way that the count can end. This module judges calls, bands and standings against
+// every finish. None of it is built into the program.
+import ./tally { Outcome, Tally, nobody_loses_votes }
 
 // A finish has each candidate's final votes. Each missing voter casts one vote or none.
 pub spec fn is_finish(tally: Tally, finish: [Int]) -> Bool {
@@ -12,6 +12,76 @@ pub spec fn is_finish(tally: Tally, finish: [Int]) -> Bool {
 pub spec fn wins(finish: [Int], candidate: Int) -> Bool {
   0 <= candidate < finish.size and 2 * finish[candidate] > finish.sum()
 }
+
+// The finish in which every missing voter picks `favorite`.
+spec fn sweep(tally: Tally, favorite: Int) -> [Int] {
+  require 0 <= favorite < tally.votes.size
+  claim is_finish(tally, result) and result.sum() == tally.votes.sum() + tally.outstanding
+  claim every each, votes in tally.votes {
+    result[each] == if each == favorite { votes + tally.outstanding } else { votes }
+  }
+
+  tally.votes
+    .map(votes => Int(votes))
+    .with_item_at(favorite, tally.votes[favorite] + tally.outstanding)
+}
+
+// Calls and bands
+
+pub spec fn ends_in(finish: [Int], outcome: Outcome) -> Bool {
+  match outcome {
+    :win(winner) => wins(finish, winner)
+    :runoff => every each in 0..finish.size { not wins(finish, each) }
+  }
+}
+
+pub proof fn no_finish_overturns_a_call(tally: Tally, finish: [Int]) {
+  require is_finish(tally, finish)
+  claim if tally.call() is some(outcome) { ends_in(finish, outcome) }
+
+  nobody_loses_votes(tally.votes, finish)
+}
+
+pub proof fn what_is_not_called_can_be_overturned(tally: Tally, outcome: Outcome) {
+  claim if tally.call() != outcome {
+    any favorite in 0..tally.votes.size { not ends_in(sweep(tally, favorite), outcome) }
+  }
+
+  match outcome {
+    :win(winner) => {
+      spec rival = if winner == 0 { 1 } else { 0 }
+      prove if tally.call() != outcome { not ends_in(sweep(tally, rival), outcome) }
+    }
+    :runoff => if tally.votes.find_where(votes => 2 * votes + tally.outstanding > tally.votes.sum())
+        is some(hopeful) {
+      prove wins(sweep(tally, hopeful), hopeful)
+      prove not ends_in(sweep(tally, hopeful), outcome)
+    }
+  }
+}
+
+// Shares are compared by cross-multiplying, so that nothing is rounded.
+pub proof fn every_finish_is_in_the_band(tally: Tally, finish: [Int], candidate: Size) {
+  require is_finish(tally, finish), candidate < tally.votes.size
+
+  spec band = tally.band(candidate)
+  spec votes = finish[candidate]
+  spec total = finish.sum()
+  claim band.worst * total <= votes * band.total <= band.best * total
+
+  nobody_loses_votes(tally.votes, finish)
+}
+
+pub proof fn both_ends_can_be_reached(tally: Tally, candidate: Size, rival: Size) {
+  require candidate < tally.votes.size, rival < tally.votes.size, rival != candidate
+
+  spec band = tally.band(candidate)
+  claim band.worst == sweep(tally, rival)[candidate]
+  claim band.best == sweep(tally, candidate)[candidate]
+  claim band.total == sweep(tally, rival).sum()
+}
+
+// What through and out mean
 
 pub spec fn gets_through(finish: [Int], places: Int, candidate: Int) -> Bool {
   own = finish.get(candidate) else return false
@@ -49,18 +119,7 @@ pub spec fn is_enough(tally: Tally, places: Int, candidate: Size, more: Int) -> 
   }
 }
 
-// The finish in which every missing voter picks `favorite`.
-spec fn sweep(tally: Tally, favorite: Int) -> [Int] {
-  require 0 <= favorite < tally.votes.size
-  claim is_finish(tally, result) and result.sum() == tally.votes.sum() + tally.outstanding
-  claim every each, votes in tally.votes {
-    result[each] == if each == favorite { votes + tally.outstanding } else { votes }
-  }
-
-  tally.votes
-    .map(votes => Int(votes))
-    .with_item_at(favorite, tally.votes[favorite] + tally.outstanding)
-}
+// The lemmas that bring through and out down to a few sums
 
 // No finish gives a candidate more, or a rival less, than their own sweep.
 pub proof fn when_out(tally: Tally, places: Int, candidate: Size) {
@@ -81,16 +140,6 @@ pub proof fn when_out(tally: Tally, places: Int, candidate: Size) {
     if is_finish(tally, finish) and (is_beaten or is_outrun) {
       is_knocked_out(finish, places, candidate)
     }
-  }
-}
-
-proof fn nobody_loses_votes(votes: [Size], finish: [Int]) {
-  require finish.size == votes.size, every each, so_far in votes { finish[each] >= so_far }
-  claim finish.sum() >= votes.sum()
-  claim every each, so_far in votes { finish[each] - so_far <= finish.sum() - votes.sum() }
-
-  if votes.size > 0 {
-    nobody_loses_votes(votes[..votes.size - 1], finish[..votes.size - 1])
   }
 }
 
