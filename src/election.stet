@@ -33,6 +33,9 @@ spec fn correction_at(reports: [Report], at: Int) -> Report? {
 
 pub fn Election.corrections(self) -> List<Report> {
   claim result == range_list(0, @reports.size).filter_map(at => correction_at(@reports, at))
+
+  // This follows from the claim above, but the prover doesn't find that step by itself, and
+  // `timeline.only_a_correction_withdraws_a_call` needs it.
   claim every at in 0..@reports.size {
     if is_correction(@reports, at) { result.has(@reports[at]) }
   }

@@ -70,6 +70,9 @@ proof fn more_of_less(part: Int, whole: Int, larger_part: Int, smaller_whole: In
 pub proof fn progress_keeps_a_call(before: Tally, after: Tally) {
   require after.is_progress_from(before)
   claim if before.call() is not none { after.call() == before.call() }
+
+  // The claim above only holds where `call` returns, and its sums could overflow. This one always
+  // holds, and `timeline.only_a_correction_withdraws_a_call` needs it.
   claim if before.certain_outcome() is not none {
     after.certain_outcome() == before.certain_outcome()
   }
