@@ -38,8 +38,6 @@ pub spec fn ends_in(finish: [Int], outcome: Outcome) -> Bool {
 pub proof fn no_finish_overturns_a_call(tally: Tally, finish: [Int]) {
   require is_finish(tally, finish)
   claim if tally.call() is some(outcome) { ends_in(finish, outcome) }
-
-  nobody_loses_votes(tally.votes, finish)
 }
 
 pub proof fn what_is_not_called_can_be_overturned(tally: Tally, outcome: Outcome) {
@@ -68,8 +66,6 @@ pub proof fn every_finish_is_in_the_band(tally: Tally, finish: [Int], candidate:
   spec votes = finish[candidate]
   spec total = finish.sum()
   claim band.worst * total <= votes * band.total <= band.best * total
-
-  nobody_loses_votes(tally.votes, finish)
 }
 
 pub proof fn both_ends_can_be_reached(tally: Tally, candidate: Size, rival: Size) {
@@ -221,7 +217,6 @@ proof fn cost_by_rank(ranked: [Size], votes: [Size], own: Int, size: Int) {
   spec cutoff = ranked[at]
   claim cost(votes, own, cutoff, size) == ranked[at..].sum(each => gap(own, each))
 
-  prove ranked[..at].sum(each => head_start(each, cutoff, own)) == 0
   cost_of_all(ranked[at..], own, cutoff)
 }
 
@@ -265,8 +260,6 @@ proof fn no_finish_upsets(
     spec cutoff = ranked[ranked.size - places - 1]
     cost_by_rank(ranked, tally.votes, own, places + 1)
     no_finish_is_cheaper(tally.votes, finish, own, cutoff)
-    prove finish.count(each => each >= own) <= places
-    prove finish.count(each => each >= finish[candidate]) <= places
   }
 }
 
@@ -323,6 +316,7 @@ pub proof fn nobody_is_through_and_out(tally: Tally, places: Int, candidate: Siz
   require candidate < tally.votes.size, places >= 1
   claim not (is_through(tally, places, candidate) and is_out(tally, places, candidate))
 
+  // There's always a finish, and none can go both ways.
   spec finish = sweep(tally, candidate)
   prove not (gets_through(finish, places, candidate) and is_knocked_out(finish, places, candidate))
 }

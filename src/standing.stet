@@ -34,8 +34,10 @@ pub fn votes_needed(tally: Tally, places: Places, candidate: Size) -> Size? {
   if not is_through_with(tally, places, candidate, tally.outstanding) { return none }
   var low: Size = 0, enough = tally.outstanding
   while low < enough {
-    // More votes never hurt, so the fewest that will do is from `low` to `enough`.
+    // More votes never hurt, so the fewest that will do is at most `enough`.
     invariant low <= enough <= tally.outstanding and is_enough(tally, places, candidate, enough)
+
+    // And it's at least `low`.
     invariant low == 0 or not is_enough(tally, places, candidate, low - 1)
 
     middle = (low + enough) / 2
