@@ -1,22 +1,55 @@
 # Narrowing Vote Count Bands
 
-Draws an election count in progress as an SVG. Each candidate's share runs inside a band from their
-worst to their best possible finish. Flags mark when a win (more than half of the valid votes) or a
-runoff became certain, and when a correction withdrew that call. Strips beneath show which regions
-are underrepresented so far.
+This command charts an election count while it's still going on, and says when the result became
+certain. It's for a group whose volunteers phone in the results from polling stations, and sometimes
+correct them later.
+
+A station is **outstanding** until it has reported, and also while its latest report has more ballots
+than it has voters. Its registered voters are outstanding too, and each of them could yet vote for
+anyone, or not at all. Every way that they could do so is a possible **finish**. A result is certain
+when it's the same in every finish, and the program then makes a **call**: either a win, which takes
+more than half of the valid votes, or a runoff. A correction can withdraw a call.
+
+## Running it
+Give it a file of stations and a file of reports. From the top of this project, run:
 
     stet build
     tmp/main demo/stations.csv demo/win.csv --out tmp/win.svg
-    tmp/main demo/stations.csv demo/runoff.csv > tmp/runoff.svg
-    tmp/main demo/stations.csv demo/runoff.csv --places 2 --out tmp/places.svg
 
-A summary goes to standard error, and names the stations that need a call back. In a browser, hover
-over a mark under "Corrections" or "More votes than voters" to see its time and station. Marks that
-overlap may share a tooltip, which has a line for each report, in time order. A browser may cut that
-short if dozens of reports fall in one pixel.
+That saves the chart as an SVG, and prints this summary to standard error:
+
+    23:54 Ines Okafor is certain to win
+    00:08 Call withdrawn by a correction
+    00:32 Ines Okafor is certain to win
+    Ines Okafor is certain to win, since 00:32
+      Ines Okafor: 58.1%, can finish 55.5% to 60.0%
+      Martin Halloran: 25.2%, can finish 24.0% to 28.5%
+      Priya Sandhu: 10.2%, can finish 9.7% to 14.1%
+      Tomás Reyes: 6.5%, can finish 6.2% to 10.6%
+    Uplands Gym stays outstanding: more votes than its 1,461 voters
+
+The first three lines say when the call changed, and the headline after them says how things are now.
+Each candidate's line has their share of the votes so far, and their worst and best finish. The last
+line names a station that somebody should phone back.
+
+In the chart, each candidate has a panel, where their share runs inside a **band** from their worst
+to their best finish. Flags show when a call was made or withdrawn. Strips beneath show which regions
+are underrepresented so far. In a browser, hover over a mark beside "Corrections" or "More votes than
+voters" to see its time and station. Marks that overlap may share a tooltip, which has a line for
+each report, in time order. A browser may cut that short if dozens of reports fall in one pixel.
+
+Without `--out`, the chart goes to standard output.
+
+The exit code is 1 for a mistake in a file, such as an unknown station, and then nothing is drawn.
+It's 2 for a wrong command line, an unreadable file or an `--out` that would overwrite either input
+file, and 3 if the chart can't be saved.
 
 ## Who goes through
-`--places N` gives the number of places in the runoff, 2 or more. Each candidate then has a standing:
+`--places N` gives the number of places in the runoff, 2 or more:
+
+    tmp/main demo/stations.csv demo/runoff.csv --places 2 --out tmp/places.svg
+
+Each candidate then has one of three **standings**:
 
 - **Through:** in every possible finish they win, or else nobody wins and fewer than N rivals have as
   many votes or more.
@@ -48,7 +81,7 @@ The stations file lists every station, even those that haven't reported:
 A station's registered voters are its limit, so list a postal station with the most votes that it
 could have. One that's listed with 0 never holds up a call.
 
-The reports file has a row for each phone call. `spoiled` and `note` are optional, and
+The reports file has a row for each report that is phoned in. `spoiled` and `note` are optional, and
 **every other column is a candidate**, apart from the figures that are refused below:
 
     time,station,Ana,Bo,Cy,spoiled,note
@@ -74,10 +107,6 @@ Here Ana is certain to win at 20:05, and the correction withdraws that at 20:30.
 - A station stays outstanding while its votes and spoiled ballots add up to more than its voters.
 - Times have a date, optional seconds and no time zone. If the clocks change, keep to the old time.
 
-The exit code is 1 for a mistake in a file, such as an unknown station, and then nothing is drawn.
-It's 2 for a wrong command line, an unreadable file or an `--out` that would overwrite either input
-file, and 3 if the chart can't be saved.
-
 ## Slips that aren't caught
 - A time that's wrong by a few hours, or wrong on a station's only row, isn't noticed.
 - In a file that's newest first, a correction with the same time as its report loses.
@@ -90,25 +119,27 @@ file, and 3 if the chart can't be saved.
 - Only a tab and the ordinary no-break space match a space. Unicode's other spaces, such as the
   narrow no-break space, don't, so one of those inside a name can split a region.
 
-## How sure it is
-**Proved,** for any stations and reports once they've been read:
+## What is proved
+Stet's prover has checked these statements for any stations and reports, once they've been read.
+
 - **Misdated rows.** One is found exactly when a row's time is more than six hours before that of a
-  row above it for the same station (src/input/misdated.stet). That the file is then refused is only tested.
+  row above it for the same station (src/input/misdated.stet). That the file is then refused is only
+  tested.
 - **Repeats.** Every repeat is ignored, unless it takes its station back to earlier figures. No other
   report is ignored, and ignoring repeats never changes a station's figures at any moment
   (src/repeats.stet).
 - **Totals.** At every moment, they equal a fresh count of each station's latest report. A station
   with more votes than voters is outstanding (src/count.stet, src/timeline.stet).
-- **Calls.** A win or a runoff is called at the first moment that the missing voters can't overturn
-  it, and withdrawn at the first that they can. Nothing is called before the first report
-  (src/tally.stet, src/timeline.stet, src/count.stet).
+- **Calls.** A win or a runoff is called at the first moment that the outstanding voters can't
+  overturn it, and withdrawn at the first that they can. Nothing is called before the first report
+  (src/finishes.stet, src/timeline.stet, src/count.stet).
 - **Bands.** In whole votes, a band holds every possible finish, and both its ends can be reached
-  (src/tally.stet).
+  (src/finishes.stet).
 - **Standings.** With `--places`, a candidate is through, or out, at exactly the moments when that
   holds in every possible finish. Everyone starts in doubt (src/finishes.stet, src/standing.stet,
   src/race.stet).
 - **Votes needed.** The number is the fewest that put a candidate through, whatever the other voters
-  do. It's left out only when all the missing voters wouldn't be enough (src/standing.stet).
+  do. It's left out only when all the outstanding voters wouldn't be enough (src/standing.stet).
 - **Going back.** A band widens, a call is withdrawn or reversed, or a candidate stops being through
   or out, only at the time of a correction (src/timeline.stet, src/race.stet).
 - **Marks.** Ignored repeats aside, "Corrections" has exactly the reports from stations that had
@@ -121,38 +152,26 @@ The proofs cover what's worked out, and not how it's drawn or worded. They begin
 read and the rows are in time order, so they can't catch a row that was misread. They take it that
 the election has a voter, and say nothing about a run that crashes.
 
-**Only tested:** reading the files, turning the results into shapes, colors, percentages and words,
-and that nothing crashes.
-- With stray quotes in any column, and rows with too few cells or too many, every line is read as a
-  row or the file is refused. A line break in any cell is refused with its line (src/input.tests).
-- With figures and notes drawn, a row of zeros is refused just when its station has voters and its
-  note isn't `nobody voted` (src/input.tests).
-- With times drawn over a whole day, a file is refused just when a row is misdated, and the message
-  has the right station and lines (src/input.tests).
-- Every heading in the list of figures is refused, in several cases and spacings (src/input.tests).
-- Names that differ in their runs of spaces, tabs and no-break spaces, or in their form of `i`,
-  match everywhere in both files (src/input.tests).
-- A model that tries every finish (src/model.tests) writes the two files for small elections, with
-  corrections, repeats, spoiled ballots and rows out of order. The summary has to match it word for
-  word.
-- The SVG for those files is read back by its own axes and legend (src/picture.tests). Just before
-  and after each minute, every band, share and the "Result certain" bar has to agree with the
-  model to 0.15 of a pixel, and every strip to a pixel. The headings, the figures, and the flags
-  and marks have to agree too.
-- Each pixel of a strip has a shade that its region had in that pixel, even if the shade changes many
-  times there (src/strips.tests). So a region that's short all through a count of 100,000 stations
-  is shaded all through it (test/short_all_night.py).
-- With reports from no time to minutes apart, the tooltip that's on top at each mark has to name that
-  mark's report (src/marks.tests).
-- With `--places`, the summary has to match that model too, and so do the bars, their tooltips and
-  the chart's words (src/places.tests). The calls, bands and strips pass the same checks as without.
-- The chart is byte for byte the same without the rows that were ignored, and the summary gives their
-  number (src/main.tests).
-- A count of 100,000 stations and five candidates, which takes under a second, has its call, bands,
-  shares and standings checked. A second, overlapping log changes only the summary's last line
-  (test/national.py).
+## What is only tested
+Reading the files is only tested, and so is turning the results into shapes, colors, percentages and
+words. It's also only tested that nothing crashes. Each run checks for itself that the reports are in
+time order, and that no sum overflows.
+
+The rules for the two files are tried on examples and on generated files. The summary and the chart
+are compared with a slow model, which tries every finish of many small elections (src/model.tests).
+The summary has to match it word for word. The chart is read back by its own axes and legends
+(src/picture.tests), and has to agree to 0.15 of a pixel, or to a pixel for the strips. The scripts in
+test/ run the built program on the demos and on counts of 100,000 stations. With five candidates,
+such a count takes under a second.
 
 No test renders the SVG. One checks that no rectangle covers a panel or the spot where a label is
 placed, and that labels stand out from their background. None would notice text that's too wide.
 
-**Checked at run time:** that the reports are in time order, and that no sum overflows.
+## Working on it
+`stet test --scripts` runs the tests, and `stet prove` checks the proofs. NOTES.md has the rules that
+must always hold, and the finer ones that aren't given here.
+
+Start reading at `run` in src/main.stet. It reads the files (src/input/), leaves out the repeats
+(src/repeats.stet), and replays the count (src/timeline.stet) and the standings (src/race.stet). Then
+it draws the chart (src/chart.stet) and words the summary (src/summary.stet). A rule's tests are in
+the .tests file beside its module.

@@ -8,6 +8,9 @@ grep -q '>Ines Okafor is certain to win, since 00:32<' win.svg
 grep -q 'Call withdrawn by a correction' summary
 grep -q '^Ines Okafor is certain to win' summary
 
+# README.md shows just that summary, as an indented block.
+sed -n "/^    $(head -n 1 summary)\$/,/^\$/s/^    //p" "$demo/../README.md" | cmp - summary
+
 "$PROGRAM" "$demo/stations.csv" "$demo/runoff.csv" > runoff.svg 2> summary
 grep -q '>A runoff is certain, since 23:52<' runoff.svg
 grep -q '^A runoff is certain' summary
